@@ -1,0 +1,19 @@
+# Notes
+
+## Open questions
+- The spec gives the driver ASCII, and doesn't say what other bytes do. Here they are ordinary
+  characters that fit no field, so the line is `unknown-op` or `malformed`. That includes a
+  byte-order mark, and a CR with no LF after it, even as the input's last byte.
+- R3 isn't neutral for small counts: `die P 1` always takes the median fish, so a hundred single
+  deaths leave a different pen from one `die P 100`. The program follows R3. Is that intended?
+
+## Rules that must always hold
+1. Moving or losing some of a pen's fish takes exactly as many as I asked for, and never a fish
+   that isn't there (P1).
+2. Putting two pens together loses no fish, changes no weight, and is refused only when the pen
+   would hold over 10,000,000 (P2).
+3. Grading leaves every fish on the right side of the cut (P3).
+4. My books balance: fish are stocked minus dead, and grams are stocked plus gained minus dead (P4).
+5. A refused operation changes nothing and creates no pen (P5).
+6. No pen holds over 10,000,000 fish, and no fish weighs over 50,000 g.
+7. Shares are rounded exactly as R3 says, however large the pen.
