@@ -1,0 +1,52 @@
+// Shares a whole amount in proportion to sizes, with nothing left over (R3).
+
+// Whether `rounded` is the integer nearest to `numerator / denominator`, with halves going up.
+pub spec fn is_nearest(rounded: Int, numerator: Int, denominator: Int) -> Bool {
+  (2 * rounded - 1) * denominator <= 2 * numerator < (2 * rounded + 1) * denominator
+}
+
+// Returns each size's share of `amount`. It's the running total that is rounded, and not each
+// share, so rounding errors don't add up.
+pub fn apportion(amount: Int, sizes: [Int]) -> List<Int> {
+  proved require amount >= 0, sizes.sum() > 0, every size in sizes { size >= 0 }
+  claim result.size == sizes.size
+  claim every i in 0..=sizes.size {
+    is_nearest(result[..i].sum(), amount * sizes[..i].sum(), sizes.sum())
+  }
+
+  // Nothing is lost or made up, and no size is asked for more than it has.
+  claim result.sum() == amount
+  claim every share in result { share >= 0 }
+  claim if amount <= sizes.sum() {
+    every i, share in result { share <= sizes[i] }
+  }
+
+  whole = sizes.sum()
+  var shares = List<Int>(), covered = 0, given = 0
+  for at, size in sizes {
+    invariant shares.size == at and covered == sizes[..at].sum() and given == shares.sum()
+    invariant is_nearest(given, amount * covered, whole)
+    invariant every i in 0..=at {
+      is_nearest(shares[..i].sum(), amount * sizes[..i].sum(), whole)
+    }
+
+    invariant every share in shares { share >= 0 }
+    invariant if amount <= whole {
+      every i, share in shares { share <= sizes[i] }
+    }
+
+    covered += size
+    due = rounded_part(amount, covered, whole)
+    shares.push(due - given)
+    given = due
+  }
+
+  shares
+}
+
+fn rounded_part(amount: Int, part: Int, whole: Int) -> Int {
+  require amount >= 0, 0 <= part <= whole, whole >= 1
+  claim is_nearest(result, amount * part, whole)
+
+  amount.mul_div(part, whole, :half_up) else never
+}
