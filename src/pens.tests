@@ -1,0 +1,22 @@
+// Makes a pen from (weight, count) pairs.
+fn pen_of(pairs: [(Int, Int)]) -> Pen {
+  var pen = Pen()
+  for (weight, count) in pairs { expect pen.stock(count, weight) }
+  pen
+}
+
+fn Pen.pairs(self) -> List<(Int, Int)> {
+  @classes.map(class => (Int(class.weight), Int(class.count)))
+}
+
+test "classes are in ascending weight, and equal weights join" {
+  pen = pen_of([(200, 1), (100, 2), (300, 3), (200, 4), (150, 1)])
+  expect pen.pairs() == [(100, 2), (150, 1), (200, 5), (300, 3)]
+  expect pen.totals() == Totals { fish: 11, grams: 2250 }
+}
+
+test "a pen holds ten million fish and no more" {
+  var pen = pen_of([(50_000, 9_999_999), (50_000, 1)])
+  expect not pen.stock(1, 1)
+  expect pen.totals() == Totals { fish: 10_000_000, grams: 500_000_000_000 }
+}

@@ -1,0 +1,12 @@
+// The spec's limits, as types.
+
+pub const max_fish = 10_000_000
+pub const max_weight = 50_000
+
+pub type Count = Int where 1 <= it <= max_fish
+
+// In grams. A cut and a bin's width have the same range as a fish's weight.
+pub type Weight = Int where 1 <= it <= max_weight
+
+// In grams, for a whole pen.
+pub type Gain = Int where 1 <= it <= 500_000_000_000
