@@ -1,5 +1,6 @@
 // One pen's weight distribution.
 
+import ./shares
 import ./units { Count, Weight, max_fish }
 
 // `count` fish that each weigh `weight` grams.
@@ -66,4 +67,59 @@ pub fn Pen.stock(edit self, count: Count, weight: Weight) -> Bool {
 
   @fish += count
   true
+}
+
+pub data Split { taken: Pen, remaining: Pen }
+
+// Takes `count` fish from across the classes, in proportion to their counts (R4). Returns none
+// unless `count` is from 1 to the pen's fish.
+pub fn split(pen: Pen, count: Int) -> Split? {
+  // P1.
+  claim (result is not none) == (1 <= count <= pen.fish)
+  claim if result is some(parts) {
+    parts.taken.fish == count and every weight: Int {
+      spec taken_here = count_at(parts.taken.classes, weight)
+      spec left_here = count_at(parts.remaining.classes, weight)
+      taken_here >= 0 and left_here >= 0 and taken_here + left_here == count_at(pen.classes, weight)
+    }
+  }
+
+  claim if result is some(parts) { loses_nothing(pen, parts.taken, parts.remaining) }
+
+  if not (1 <= count <= pen.fish) { return none }
+
+  portions = shares.apportion(count, pen.classes.map(class => Int(class.count)))
+  var taken = List<Class>(), remaining = List<Class>()
+  for at, class in pen.classes {
+    invariant is_ascending(taken) and is_ascending(remaining)
+    invariant is_lighter(taken, pen.classes[at..]) and is_lighter(remaining, pen.classes[at..])
+    invariant fish_in(taken) == portions[..at].sum()
+    invariant fish_in(taken) + fish_in(remaining) == fish_in(pen.classes[..at])
+    invariant grams_in(taken) + grams_in(remaining) == grams_in(pen.classes[..at])
+    invariant every weight: Int {
+      count_at(taken, weight) + count_at(remaining, weight) == count_at(pen.classes[..at], weight)
+    }
+
+    share = portions[at]
+    if share > 0 { taken.push(Class { ..class, count: share }) }
+    if share < class.count {
+      remaining.push(Class { ..class, count: class.count - share })
+    }
+  }
+
+  Split {
+    taken: Pen { classes: taken, fish: count },
+    remaining: Pen { classes: remaining, fish: pen.fish - count },
+  }
+}
+
+// Two parts have as many fish and as many grams between them as the whole.
+pub spec fn loses_nothing(whole: Pen, a: Pen, b: Pen) -> Bool {
+  a.fish + b.fish == whole.fish
+    and grams_in(a.classes) + grams_in(b.classes) == grams_in(whole.classes)
+}
+
+// All of `done` is lighter than the next class to come, if there is one.
+spec fn is_lighter(done: [Class], rest: [Class]) -> Bool {
+  rest.is_empty() or every class in done { class.weight < rest[0].weight }
 }

@@ -20,3 +20,21 @@ test "a pen holds ten million fish and no more" {
   expect not pen.stock(1, 1)
   expect pen.totals() == Totals { fish: 10_000_000, grams: 500_000_000_000 }
 }
+
+test "split takes each class's share" {
+  expect split(pen_of([(100, 5), (200, 3), (300, 2)]), 5) == Split {
+    taken: pen_of([(100, 3), (200, 1), (300, 1)]),
+    remaining: pen_of([(100, 2), (200, 2), (300, 1)]),
+  }
+}
+
+test "split leaves no empty class" {
+  pen = pen_of([(100, 1), (200, 1)])
+  expect split(pen, 1) == Split { taken: pen_of([(100, 1)]), remaining: pen_of([(200, 1)]) }
+  expect split(pen, 2) == Split { taken: pen, remaining: Pen() }
+}
+
+test "split refuses a count that isn't from 1 to the pen's fish" {
+  expect split(pen_of([(100, 2)]), each(Int.min_value(), -1, 0, 3, Int.max_value())) is none
+  expect split(Pen(), each(0, 1)) is none
+}
