@@ -113,6 +113,48 @@ pub fn split(pen: Pen, count: Int) -> Split? {
   }
 }
 
+// Puts two pens' fish together. Returns none if they don't fit in one pen.
+pub fn combine(a: Pen, b: Pen) -> Pen? {
+  // P2.
+  claim (result is not none) == (a.fish + b.fish <= 10_000_000)
+  claim if result is some(both) {
+    every weight: Int {
+      count_at(both.classes, weight) == count_at(a.classes, weight) + count_at(b.classes, weight)
+    }
+  }
+
+  claim if result is some(both) { loses_nothing(both, a, b) }
+
+  if not a.has_room_for(b.fish) { return none }
+
+  var classes = List<Class>(), i = 0, j = 0
+  while i < a.classes.size or j < b.classes.size {
+    invariant 0 <= i <= a.classes.size and 0 <= j <= b.classes.size
+    invariant is_ascending(classes)
+    invariant is_lighter(classes, a.classes[i..]) and is_lighter(classes, b.classes[j..])
+    invariant fish_in(classes) == fish_in(a.classes[..i]) + fish_in(b.classes[..j])
+    invariant grams_in(classes) == grams_in(a.classes[..i]) + grams_in(b.classes[..j])
+    invariant every weight: Int {
+      count_at(classes, weight)
+        == count_at(a.classes[..i], weight) + count_at(b.classes[..j], weight)
+    }
+
+    if j == b.classes.size or (i < a.classes.size and a.classes[i].weight < b.classes[j].weight) {
+      classes.push(a.classes[i])
+      i += 1
+    } else if i == a.classes.size or b.classes[j].weight < a.classes[i].weight {
+      classes.push(b.classes[j])
+      j += 1
+    } else {
+      classes.push(Class { ..a.classes[i], count: a.classes[i].count + b.classes[j].count })
+      i += 1
+      j += 1
+    }
+  }
+
+  Pen { classes, fish: a.fish + b.fish }
+}
+
 // Two parts have as many fish and as many grams between them as the whole.
 pub spec fn loses_nothing(whole: Pen, a: Pen, b: Pen) -> Bool {
   a.fish + b.fish == whole.fish

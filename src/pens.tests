@@ -38,3 +38,17 @@ test "split refuses a count that isn't from 1 to the pen's fish" {
   expect split(pen_of([(100, 2)]), each(Int.min_value(), -1, 0, 3, Int.max_value())) is none
   expect split(Pen(), each(0, 1)) is none
 }
+
+test "combine interleaves the classes, and joins equal weights" {
+  a = pen_of([(100, 1), (300, 2), (400, 3)])
+  b = pen_of([(200, 4), (300, 5)])
+  expect combine(a, b) == pen_of([(100, 1), (200, 4), (300, 7), (400, 3)])
+  expect combine(b, a) == combine(a, b)
+  expect combine(a, Pen()) == a
+}
+
+test "combine fills a pen to the limit and no further" {
+  nearly_full = pen_of([(100, 9_999_999)])
+  expect combine(nearly_full, pen_of([(100, 1)])) == pen_of([(100, 10_000_000)])
+  expect combine(nearly_full, pen_of([(200, 2)])) is none
+}
