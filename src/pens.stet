@@ -155,6 +155,29 @@ pub fn combine(a: Pen, b: Pen) -> Pen? {
   Pen { classes, fish: a.fish + b.fish }
 }
 
+pub data Sieved { below: Pen, rest: Pen }
+
+// Parts the fish that weigh less than `cut` from the rest.
+pub fn sieve(pen: Pen, cut: Int) -> Sieved {
+  // P3.
+  claim every weight: Int {
+    spec count = count_at(pen.classes, weight)
+    count_at(result.below.classes, weight) == (if weight < cut { count } else { 0 })
+      and count_at(result.rest.classes, weight) == (if weight < cut { 0 } else { count })
+  }
+
+  claim loses_nothing(pen, result.below, result.rest)
+
+  at = pen.classes.partition_point(class => class.weight < cut)
+  below = pen.classes[..at]
+  rest = pen.classes[at..]
+  fish_below = below.sum(class => class.count)
+  Sieved {
+    below: Pen { classes: below, fish: fish_below },
+    rest: Pen { classes: rest, fish: pen.fish - fish_below },
+  }
+}
+
 // Two parts have as many fish and as many grams between them as the whole.
 pub spec fn loses_nothing(whole: Pen, a: Pen, b: Pen) -> Bool {
   a.fish + b.fish == whole.fish

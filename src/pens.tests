@@ -52,3 +52,14 @@ test "combine fills a pen to the limit and no further" {
   expect combine(nearly_full, pen_of([(100, 1)])) == pen_of([(100, 10_000_000)])
   expect combine(nearly_full, pen_of([(200, 2)])) is none
 }
+
+test "a fish that weighs just the cut goes with the rest" {
+  expect sieve(pen_of([(2999, 4), (3000, 3), (4500, 1)]), 3000)
+    == Sieved { below: pen_of([(2999, 4)]), rest: pen_of([(3000, 3), (4500, 1)]) }
+}
+
+test "either side of a sieve may be empty" {
+  pen = pen_of([(100, 1), (200, 2)])
+  expect sieve(pen, 100) == Sieved { below: Pen(), rest: pen }
+  expect sieve(pen, 201) == Sieved { below: pen, rest: Pen() }
+}
