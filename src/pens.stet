@@ -1,7 +1,7 @@
 // One pen's weight distribution.
 
 import ./shares
-import ./units { Count, Weight, max_fish }
+import ./units { Count, Gain, Weight, max_fish }
 
 // `count` fish that each weigh `weight` grams.
 pub data Class { weight: Weight, count: Count }
@@ -58,6 +58,14 @@ pub fn Pen.stock(edit self, count: Count, weight: Weight) -> Bool {
 
   if not @has_room_for(count) { return false }
 
+  @add(count, weight)
+  true
+}
+
+fn Pen.add(edit self, count: Count, weight: Weight) {
+  proved require @has_room_for(count)
+  claim grams_in(@classes) == grams_in(old @classes) + weight * count
+
   at = @classes.partition_point(class => class.weight < weight)
   if at < @classes.size and @classes[at].weight == weight {
     @classes[at].count += count
@@ -66,7 +74,6 @@ pub fn Pen.stock(edit self, count: Count, weight: Weight) -> Bool {
   }
 
   @fish += count
-  true
 }
 
 pub data Split { taken: Pen, remaining: Pen }
@@ -176,6 +183,31 @@ pub fn sieve(pen: Pen, cut: Int) -> Sieved {
     below: Pen { classes: below, fish: fish_below },
     rest: Pen { classes: rest, fish: pen.fish - fish_below },
   }
+}
+
+// Shares `gain` over the classes in proportion to their biomass, and then as evenly as whole grams
+// allow within each class (R5). Returns none if a fish would be too heavy.
+pub fn grow(pen: Pen, gain: Gain) -> Pen? {
+  require pen.fish > 0
+  claim if result is some(after) {
+    after.fish == pen.fish and grams_in(after.classes) == grams_in(pen.classes) + gain
+  }
+
+  portions = shares.apportion(gain, pen.classes.map(class => class.grams()))
+  var grown = Pen()
+  for at, class in pen.classes {
+    invariant grown.fish == fish_in(pen.classes[..at])
+    invariant grams_in(grown.classes) == grams_in(pen.classes[..at]) + portions[..at].sum()
+
+    weight = class.weight + portions[at] / class.count
+    heavier_fish = portions[at] % class.count
+    prove weight * (class.count - heavier_fish) + (weight + 1) * heavier_fish
+      == class.grams() + portions[at]
+    grown.add(class.count - heavier_fish, try Weight.of(weight))
+    if heavier_fish > 0 { grown.add(heavier_fish, try Weight.of(weight + 1)) }
+  }
+
+  grown
 }
 
 // Two parts have as many fish and as many grams between them as the whole.

@@ -63,3 +63,18 @@ test "either side of a sieve may be empty" {
   expect sieve(pen, 100) == Sieved { below: Pen(), rest: pen }
   expect sieve(pen, 201) == Sieved { below: pen, rest: Pen() }
 }
+
+test "growth that doesn't divide evenly splits a class" {
+  expect grow(pen_of([(100, 3), (200, 1)]), 17) == pen_of([(103, 2), (104, 1), (207, 1)])
+}
+
+test "classes that grow to the same weight join" {
+  expect grow(pen_of([(100, 2), (101, 1)]), 1) == pen_of([(100, 1), (101, 2)])
+}
+
+test "a fish may grow to 50,000 g, and not one gram more" {
+  pen = pen_of([(1, 10_000_000)])
+  expect grow(pen, 499_990_000_000) == pen_of([(50_000, 10_000_000)])
+  expect grow(pen, 499_990_000_001) is none
+  expect grow(pen_of([(1, 1)]), 500_000_000_000) is none
+}
