@@ -210,6 +210,25 @@ pub fn grow(pen: Pen, gain: Gain) -> Pen? {
   grown
 }
 
+// The fish that weigh from `low` up to, but not including, `low` plus the histogram's width.
+pub data Bin { low: Int, fish: Int, grams: Int }
+
+// `bins` are in ascending order, and none is empty.
+pub data Histogram { bins: List<Bin>, total: Totals }
+
+pub fn histogram(pen: Pen, width: Weight) -> Histogram {
+  var bins = List<Bin>()
+  for class in pen.classes {
+    low = class.weight / width * width
+    if bins.last()?.low != low { bins.push(Bin { low, fish: 0, grams: 0 }) }
+    edit bin = bins[bins.size - 1]
+    bin.fish += class.count
+    bin.grams += class.grams()
+  }
+
+  Histogram { bins, total: pen.totals() }
+}
+
 // Two parts have as many fish and as many grams between them as the whole.
 pub spec fn loses_nothing(whole: Pen, a: Pen, b: Pen) -> Bool {
   a.fish + b.fish == whole.fish

@@ -78,3 +78,16 @@ test "a fish may grow to 50,000 g, and not one gram more" {
   expect grow(pen, 499_990_000_001) is none
   expect grow(pen_of([(1, 1)]), 500_000_000_000) is none
 }
+
+test "a histogram has only the bins that hold fish" {
+  expect histogram(pen_of([(99, 1), (100, 10), (199, 2), (400, 5)]), 100) == Histogram {
+    bins: [
+      Bin { low: 0, fish: 1, grams: 99 },
+      Bin { low: 100, fish: 12, grams: 1398 },
+      Bin { low: 400, fish: 5, grams: 2000 },
+    ],
+    total: Totals { fish: 18, grams: 3497 },
+  }
+
+  expect histogram(Pen(), 1) == Histogram { bins: [], total: Totals { fish: 0, grams: 0 } }
+}
