@@ -1,0 +1,53 @@
+test "a pen is stocked, grows, dies out and remains" {
+  var farm = Farm()
+  expect farm.stock("a", 3, 100) == Totals { fish: 3, grams: 300 }
+  expect farm.stock("a", 1, 200) == Totals { fish: 1, grams: 200 }
+  expect farm.grow("a", 17) == Totals { fish: 4, grams: 517 }
+  expect farm.die("a", 5) fails :too_few
+  expect farm.die("a", 4) == Totals { fish: 4, grams: 517 }
+  expect farm.grow("a", 1) fails :too_few
+  expect farm.show("a", 1).total == Totals { fish: 0, grams: 0 }
+}
+
+test "a name has 1 to 32 letters, digits, hyphens and underscores" {
+  expect is_name(each("a", "-", "007", "azAZ09-_"))
+  expect not is_name(each("", "a b", "a.b", "å", "@", "[", "`", "/", ":"))
+  expect is_name("x".repeat(32)) and not is_name("x".repeat(33))
+}
+
+test "names are case-sensitive" {
+  var farm = Farm()
+  _ = farm.stock("a", 1, 1)
+  expect farm.show("A", 1) fails :no_pen
+}
+
+test "a bad name comes before a bad number, and that before an absent pen" {
+  var farm = Farm()
+  expect farm.stock("", 0, 0) fails :malformed
+  expect farm.grow("", 0) fails :malformed
+  expect farm.die("", 0) fails :malformed
+  expect farm.show("", 0) fails :malformed
+
+  outside = each(Int.min_value(), -1, 0, Int.max_value())
+  expect farm.stock("a", outside, 1) fails :range
+  expect farm.stock("a", 1, outside) fails :range
+  expect farm.grow("a", outside) fails :range
+  expect farm.die("a", outside) fails :range
+  expect farm.show("a", outside) fails :range
+  expect farm == Farm()
+}
+
+test "each number's range ends where the spec says" {
+  var farm = Farm()
+  expect farm.grow("a", 500_000_000_001) fails :range
+  expect farm.grow("a", 500_000_000_000) fails :no_pen
+  expect farm.die("a", 10_000_001) fails :range
+  expect farm.die("a", 10_000_000) fails :no_pen
+  expect farm.show("a", 50_001) fails :range
+  expect farm.show("a", 50_000) fails :no_pen
+  expect farm.stock("a", 10_000_001, 1) fails :range
+  expect farm.stock("a", 1, 50_001) fails :range
+  expect farm.stock("a", 10_000_000, 50_000).grams == 500_000_000_000
+  expect farm.stock("a", 1, 1) fails :limit
+  expect farm.grow("a", 1) fails :limit
+}
