@@ -63,3 +63,50 @@ pub fn Farm.show(self, name: Str, width: Int) -> Histogram fails Refusal {
 
   pens.histogram(pen, grams)
 }
+
+// Transfers `count` fish from across a pen's classes, and returns what was transferred.
+pub fn Farm.move(edit self, source: Str, destination: Str, count: Int) -> Totals fails Refusal {
+  if not (is_name(source) and is_name(destination)) { fail :malformed }
+  fish = Count.of(count) else fail :range
+  parts = pens.split(@source_pen(source, destination), fish) else fail :too_few
+
+  @transfer(source, destination, parts.taken, take parts.remaining)
+}
+
+// Transfers the fish that weigh `cut` grams or more, and returns what was transferred.
+pub fn Farm.grade(edit self, source: Str, destination: Str, cut: Int) -> Totals fails Refusal {
+  if not (is_name(source) and is_name(destination)) { fail :malformed }
+  grams = Weight.of(cut) else fail :range
+  parts = pens.sieve(@source_pen(source, destination), grams)
+
+  @transfer(source, destination, parts.rest, take parts.below)
+}
+
+// Transfers all of a pen's fish, and returns what was transferred.
+pub fn Farm.merge(edit self, source: Str, destination: Str) -> Totals fails Refusal {
+  if not (is_name(source) and is_name(destination)) { fail :malformed }
+
+  @transfer(source, destination, @source_pen(source, destination), Pen())
+}
+
+fn Farm.source_pen(self, source: Str, destination: Str) -> read Pen fails Refusal {
+  pen = @pens.get(source) else fail :no_pen
+  if source == destination { fail :same_pen }
+  pen
+}
+
+// Adds `moved` to the destination, which is created if it's absent (R2), and leaves `remaining` in
+// the source.
+fn Farm.transfer(
+  edit self,
+  source: Str,
+  destination: Str,
+  moved: Pen,
+  take remaining: Pen,
+) -> Totals fails Refusal {
+  joined = pens.combine(@pens.get(destination) else Pen(), moved) else fail :limit
+
+  @pens[destination] = joined
+  @pens[source] = remaining
+  moved.totals()
+}

@@ -51,3 +51,45 @@ test "each number's range ends where the spec says" {
   expect farm.stock("a", 1, 1) fails :limit
   expect farm.grow("a", 1) fails :limit
 }
+
+test "fish are moved, graded and merged" {
+  var farm = Farm()
+  for (count, weight) in [(5, 100), (3, 200), (2, 300)] { _ = farm.stock("a", count, weight) }
+  expect farm.move("a", "b", 5) == Totals { fish: 5, grams: 800 }
+  expect farm.grade("a", "b", 200) == Totals { fish: 3, grams: 700 }
+  expect farm.merge("b", "a") == Totals { fish: 8, grams: 1500 }
+  expect farm.show("a", 1).total == Totals { fish: 10, grams: 1700 }
+  expect farm.show("b", 1).total == Totals { fish: 0, grams: 0 }
+}
+
+test "a transfer of no fish still creates its destination" {
+  var farm = Farm()
+  _ = farm.stock("a", 1, 100)
+  expect farm.grade("a", "b", 50_000) == Totals { fish: 0, grams: 0 }
+  expect farm.merge("b", "c") == Totals { fish: 0, grams: 0 }
+  expect farm.pens.keys() == ["a", "b", "c"]
+}
+
+test "a transfer gets the first refusal that applies, and then changes nothing" {
+  var farm = Farm()
+  _ = farm.stock("a", 1, 100)
+  _ = farm.stock("full", 10_000_000, 100)
+  before = farm
+
+  expect farm.move("x", "", 0) fails :malformed
+  expect farm.move("", "x", 0) fails :malformed
+  expect farm.grade("x", "", 0) fails :malformed
+  expect farm.grade("", "x", 0) fails :malformed
+  expect farm.merge("x", "") fails :malformed
+  expect farm.merge("", "x") fails :malformed
+  expect farm.move("x", "x", 10_000_001) fails :range
+  expect farm.grade("x", "x", 50_001) fails :range
+  expect farm.move("x", "x", 2) fails :no_pen
+  expect farm.move("a", "a", 2) fails :same_pen
+  expect farm.move("a", "new", 2) fails :too_few
+  expect farm.move("a", "full", 2) fails :too_few
+  expect farm.move("a", "full", 1) fails :limit
+  expect farm.grade("a", "full", 1) fails :limit
+  expect farm.merge("a", "full") fails :limit
+  expect farm == before
+}
