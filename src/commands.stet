@@ -1,0 +1,70 @@
+// The driver's language: one line of text in, and its answer out.
+
+import ./farms { Farm }
+import ./pens { Histogram, Totals }
+import ./refusals { Refusal }
+
+// An operation's fields are this many names, and then this many numbers.
+table Operation | name_count: Size | number_count: Size {
+  stock         | 1                | 2
+  grow          | 1                | 1
+  move          | 2                | 1
+  die           | 1                | 1
+  grade         | 2                | 1
+  merge         | 2                | 0
+  show          | 1                | 1
+}
+
+type Command { operation: Operation, names: List<Str>, numbers: List<Int> }
+  where names.size == operation.name_count and numbers.size == operation.number_count
+
+const separators = ascii_set(" \t")
+
+// Runs the operation on a line, which comes without its ending, and returns the lines to print.
+// A blank line has none.
+pub fn run(edit farm: Farm, line: [u8]) -> Text fails Refusal {
+  // A byte that isn't UTF-8 becomes U+FFFD, which no field accepts either.
+  text = line.utf8_lossy()
+  Command { operation, names, numbers } = parse(text) else return ""
+
+  match operation {
+    :stock => ok_line(farm.stock(names[0], numbers[0], numbers[1]))
+    :grow => ok_line(farm.grow(names[0], numbers[0]))
+    :move => ok_line(farm.move(names[0], names[1], numbers[0]))
+    :die => ok_line(farm.die(names[0], numbers[0]))
+    :grade => ok_line(farm.grade(names[0], names[1], numbers[0]))
+    :merge => ok_line(farm.merge(names[0], names[1]))
+    :show => histogram_lines(farm.show(names[0], numbers[0]))
+  }
+}
+
+// Returns none for a blank line.
+fn parse(line: Str) -> Command? fails Refusal {
+  words = line.split_in(separators).filter(word => not word.is_empty())
+  operation = Operation.from_name(try words.first()) else fail :unknown_op
+
+  fields = words[1..]
+  field_count = operation.name_count + operation.number_count
+  if fields.size < field_count { fail :missing }
+  if fields.size > field_count { fail :malformed }
+
+  // The farm checks names too, but a bad one has to be found before a number that overflows.
+  names = fields[..operation.name_count]
+  numerals = fields[operation.name_count..]
+  if not (names.all(farms.is_name) and numerals.all(is_numeral)) { fail :malformed }
+
+  // Digits that don't fit in an Int are outside every range. The farm checks the others.
+  numbers = numerals.map(numeral => numeral.parse_digits(10) else fail Refusal.range)
+  Command { operation, names, numbers }
+}
+
+fn is_numeral(field: Str) -> Bool { field.bytes.all(c => c.is_digit()) }
+
+fn ok_line(totals: Totals) -> Text { "ok {totals.fish} {totals.grams}\n" }
+
+fn histogram_lines(histogram: Histogram) -> Text {
+  var lines = ""
+  for bin in histogram.bins { lines.add("{bin.low} {bin.fish} {bin.grams}\n") }
+  lines.add("total {histogram.total.fish} {histogram.total.grams}\n")
+  lines
+}
