@@ -1,0 +1,219 @@
+// Runs generated operations on a farm, and checks it against its books (P4), against itself before
+// each refusal (P5), and against a model that's written from the spec and shares no logic with it.
+
+import random
+import ./farms { Farm }
+import ./pens { Bin, Histogram, Totals }
+import ./refusals { Refusal }
+
+type Name = a | b | c | d
+
+type Step =
+  | stock(Name, Int, Int)
+  | grow(Name, Int)
+  | move(Name, Name, Int)
+  | die(Name, Int)
+  | grade(Name, Name, Int)
+  | merge(Name, Name)
+  | show(Name, Int)
+
+type Answer = ok(Totals) | shown(Histogram) | refused(Refusal)
+
+fn apply(edit farm: Farm, step: Step) -> Answer fails Refusal {
+  match step {
+    :stock(p, count, weight) => :ok(farm.stock(p.name, count, weight))
+    :grow(p, gain) => :ok(farm.grow(p.name, gain))
+    :move(p, q, count) => :ok(farm.move(p.name, q.name, count))
+    :die(p, count) => :ok(farm.die(p.name, count))
+    :grade(p, q, cut) => :ok(farm.grade(p.name, q.name, cut))
+    :merge(p, q) => :ok(farm.merge(p.name, q.name))
+    :show(p, width) => :shown(farm.show(p.name, width))
+  }
+}
+
+// The model's pen is a list of (weight, count) pairs.
+type Pairs = List<(Int, Int)>
+type Model = Map<Text, Pairs>
+
+fn tidy(pairs: [(Int, Int)]) -> Pairs {
+  var counts = Map<Int, Int>()
+  for (weight, count) in pairs { counts.get_or_insert(weight, 0) += count }
+  counts.map((weight, count) => (weight, count)).filter(pair => pair.1 != 0).sorted()
+}
+
+fn totals_of(pairs: [(Int, Int)]) -> Totals {
+  Totals { fish: pairs.sum(pair => pair.1), grams: pairs.sum(pair => pair.0 * pair.1) }
+}
+
+// T(i) in R3.
+fn running_total(amount: Int, sizes: [Int], i: Int) -> Int {
+  product = i128(amount) * sizes[..i].sum()
+  whole = i128(sizes.sum())
+  Int(product / whole) + Int(2 * (product % whole) >= whole)
+}
+
+fn share(amount: Int, sizes: [Int], i: Int) -> Int {
+  running_total(amount, sizes, i + 1) - running_total(amount, sizes, i)
+}
+
+fn sample(pen: Pairs, count: Int) -> Pairs fails Refusal {
+  if count > totals_of(pen).fish { fail :too_few }
+  counts = pen.map(pair => pair.1)
+  List.filled_by(pen.size, i => (pen[i].0, share(count, counts, i)))
+}
+
+fn grown(pen: Pairs, gain: Int) -> Pairs fails Refusal {
+  if pen.is_empty() { fail :too_few }
+  biomasses = pen.map(pair => pair.0 * pair.1)
+  var pairs: Pairs = []
+  for i, (weight, count) in pen {
+    grams = share(gain, biomasses, i)
+    pairs.push((weight + grams / count, count - grams % count))
+    pairs.push((weight + grams / count + 1, grams % count))
+  }
+
+  tidy(pairs)
+}
+
+fn check_range(number: Int, largest: Int) fails Refusal {
+  if number < 1 or number > largest { fail :range }
+}
+
+fn find_pen(model: Model, p: Name, q: Name? = none) -> Pairs fails Refusal {
+  pen = model.get(p.name) else fail :no_pen
+  if q == p { fail :same_pen }
+  pen
+}
+
+// Takes the fish out of P, if there is one, and puts them in Q, if there is one.
+fn shift(edit model: Model, p: Name?, q: Name?, take fish: Pairs) -> Answer {
+  for (name, sign) in [(p, -1), (q, 1)] {
+    if name is some(known) {
+      edit pen = model.get_or_insert(known.name, [])
+      pen = tidy(pen + fish.map(pair => (pair.0, sign * pair.1)))
+    }
+  }
+
+  :ok(totals_of(fish))
+}
+
+fn apply_without_limits(edit model: Model, step: Step) -> Answer fails Refusal {
+  match step {
+    :stock(p, count, weight) => {
+      check_range(count, 10_000_000)
+      check_range(weight, 50_000)
+      shift(edit model, none, p, [(weight, count)])
+    }
+    :grow(p, gain) => {
+      check_range(gain, 500_000_000_000)
+      model[p.name] = grown(find_pen(model, p), gain)
+      :ok(totals_of(find_pen(model, p)))
+    }
+    :move(p, q, count) => {
+      check_range(count, 10_000_000)
+      shift(edit model, p, q, sample(find_pen(model, p, q), count))
+    }
+    :die(p, count) => {
+      check_range(count, 10_000_000)
+      shift(edit model, p, none, sample(find_pen(model, p), count))
+    }
+    :grade(p, q, cut) => {
+      check_range(cut, 50_000)
+      shift(edit model, p, q, find_pen(model, p, q).filter(pair => pair.0 >= cut))
+    }
+    :merge(p, q) => shift(edit model, p, q, find_pen(model, p, q))
+    :show(p, width) => {
+      check_range(width, 50_000)
+      pen = find_pen(model, p)
+      lows = Set.of(pen.map(pair => pair.0 - pair.0 % width)).keys().sorted()
+      bins = lows.map(low => {
+        inside = totals_of(pen.filter(pair => low <= pair.0 < low + width))
+        Bin { low, fish: inside.fish, grams: inside.grams }
+      })
+
+      :shown(Histogram { bins, total: totals_of(pen) })
+    }
+  }
+}
+
+// Tries the step on a copy, and keeps that only if it's within the limits.
+fn apply_to_model(edit model: Model, step: Step) -> Answer fails Refusal {
+  var trial = copy model
+  answer = apply_without_limits(edit trial, step)
+  for _, pen in trial {
+    if totals_of(pen).fish > 10_000_000 or pen.any(pair => pair.0 > 50_000) { fail :limit }
+  }
+
+  model = trial
+  answer
+}
+
+fn contents(farm: Farm) -> Model {
+  var model: Model = Map()
+  for name, pen in farm.pens {
+    model[name] = pen.classes.map(class => (Int(class.weight), Int(class.count)))
+  }
+
+  model
+}
+
+fn check_steps(steps: [Step]) -> List<Answer> {
+  var farm = Farm(), model: Model = Map(), answers = List<Answer>(), fish = 0, grams = 0
+  for step in steps {
+    before = farm
+    answer = apply(edit farm, step) catch refusal { Answer.refused(refusal) }
+    expected = apply_to_model(edit model, step) catch refusal { Answer.refused(refusal) }
+    expect answer == expected
+    expect contents(farm) == model
+
+    match (step, answer) {
+      (_, :refused(_)) => expect farm == before  // P5.
+      (:stock(_, count, weight), _) => (fish, grams) = (fish + count, grams + count * weight)
+      (:grow(_, gain), _) => grams += gain
+      (:die(_, count), :ok(dead)) => (fish, grams) = (fish - count, grams - dead.grams)
+      else => {}
+    }
+
+    expect totals_of(contents(farm).values().flat_map(pen => pen)) == Totals { fish, grams }  // P4.
+    answers.push(answer)
+  }
+
+  answers
+}
+
+test "any steps match the model and the books" (steps: List<Step>) { _ = check_steps(steps) }
+
+// A number of up to `max_digits` digits, which is as likely to be short as long.
+fn draw_number(edit rng: random.Rng, max_digits: Int) -> Int {
+  digits = 1 + rng.below(max_digits)
+  rng.below(10.pow(digits))
+}
+
+fn draw_step(edit rng: random.Rng) -> Step {
+  p = Name.all[rng.below(4)]
+  q = Name.all[rng.below(4)]
+  match rng.below(8) {
+    0 | 1 => :stock(p, draw_number(edit rng, 7), draw_number(edit rng, 5))
+    2 => :grow(p, draw_number(edit rng, 12))
+    3 => :move(p, q, draw_number(edit rng, 7))
+    4 => :die(p, draw_number(edit rng, 7))
+    5 => :grade(p, q, draw_number(edit rng, 5))
+    6 => :merge(p, q)
+    else => :show(p, draw_number(edit rng, 5))
+  }
+}
+
+// Generated lists are short, and seldom fill a pen.
+test "long runs match the model and the books, and meet every refusal of a well-formed call" {
+  var answers = List<Answer>()
+  for seed in 0..20 {
+    var rng = random.new(seed)
+    answers.append(check_steps(List.filled_by(150, _ => draw_step(edit rng))))
+  }
+
+  for refusal in [Refusal.range, :no_pen, :same_pen, :too_few, :limit] {
+    expect answers.has(:refused(refusal))
+  }
+
+  expect answers.count(answer => answer is :refused(_)) < answers.size / 2
+}
