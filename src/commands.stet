@@ -20,6 +20,9 @@ type Command { operation: Operation, names: List<Str>, numbers: List<Int> }
 
 const separators = ascii_set(" \t")
 
+// An operation's name, the most fields that any takes, and one more to show that there are extra.
+const words_needed = 5
+
 // Runs the operation on a line, which comes without its ending, and returns the lines to print.
 // A blank line has none.
 pub fn run(edit farm: Farm, line: [u8]) -> Text fails Refusal {
@@ -40,7 +43,7 @@ pub fn run(edit farm: Farm, line: [u8]) -> Text fails Refusal {
 
 // Returns none for a blank line.
 fn parse(line: Str) -> Command? fails Refusal {
-  words = line.split_in(separators).filter(word => not word.is_empty())
+  words = leading_words(line)
   operation = Operation.from_name(try words.first()) else fail :unknown_op
 
   fields = words[1..]
@@ -56,6 +59,18 @@ fn parse(line: Str) -> Command? fails Refusal {
   // Digits that don't fit in an Int are outside every range. The farm checks the others.
   numbers = numerals.map(numeral => numeral.parse_digits(10) else fail Refusal.range)
   Command { operation, names, numbers }
+}
+
+// Returns only as many words as can affect the answer, since a line may hold millions.
+fn leading_words(line: Str) -> List<Str> {
+  var words = List<Str>(), rest = line[line.skip(0, separators)..]
+  while not rest.is_empty() and words.size < words_needed {
+    end = rest.find_in(separators) else rest.size
+    words.push(rest[..end])
+    rest = rest[rest.skip(end, separators)..]
+  }
+
+  words
 }
 
 fn is_numeral(field: Str) -> Bool { field.bytes.all(c => c.is_digit()) }

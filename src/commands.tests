@@ -48,3 +48,14 @@ test "a byte that isn't UTF-8 spoils just its own field" {
   expect run_alone(concat(["show a", [0xff]])) fails :missing
   expect run_alone(concat(["show a", [0xe2], " 1"])) fails :malformed
 }
+
+test "each operation refuses a field too few, and any too many" {
+  lines = [
+    "stock a 1 1", "grow a 1", "move a b 1", "die a 1", "grade a b 1", "merge a b", "show a 1",
+  ]
+  for line in lines {
+    expect run_alone(line[..line.size - 1]) fails :missing
+    expect run_alone("{line} 1") fails :malformed
+    expect run_alone("{line} 1 1 1 1") fails :malformed
+  }
+}
