@@ -3,6 +3,8 @@
 // The methods take any text and any number, and check them in the order of the spec's refusals.
 // None edits the farm until nothing is left that could refuse.
 
+must not panic
+
 import ./pens { Histogram, Pen, Totals }
 import ./refusals { Refusal }
 import ./units { Count, Gain, Weight }

@@ -1,5 +1,7 @@
 // One pen's weight distribution.
 
+must not panic
+
 import ./shares
 import ./units { Count, Gain, Weight, max_fish }
 
@@ -92,6 +94,7 @@ pub fn split(pen: Pen, count: Int) -> Split? {
   }
 
   claim if result is some(parts) { loses_nothing(pen, parts.taken, parts.remaining) }
+  claim terminates
 
   if not (1 <= count <= pen.fish) { return none }
 
@@ -131,6 +134,7 @@ pub fn combine(a: Pen, b: Pen) -> Pen? {
   }
 
   claim if result is some(both) { loses_nothing(both, a, b) }
+  claim terminates
 
   if not a.has_room_for(b.fish) { return none }
 
@@ -174,6 +178,7 @@ pub fn sieve(pen: Pen, cut: Int) -> Sieved {
   }
 
   claim loses_nothing(pen, result.below, result.rest)
+  claim terminates
 
   at = pen.classes.partition_point(class => class.weight < cut)
   below = pen.classes[..at]
@@ -217,8 +222,15 @@ pub data Bin { low: Int, fish: Int, grams: Int }
 pub data Histogram { bins: List<Bin>, total: Totals }
 
 pub fn histogram(pen: Pen, width: Weight) -> Histogram {
+  claim result.bins.sum(bin => bin.fish) == result.total.fish
+  claim result.bins.sum(bin => bin.grams) == result.total.grams
+
   var bins = List<Bin>()
-  for class in pen.classes {
+  for at, class in pen.classes {
+    invariant every bin in bins { bin.fish >= 0 and bin.grams >= 0 }
+    invariant bins.sum(bin => bin.fish) == fish_in(pen.classes[..at])
+    invariant bins.sum(bin => bin.grams) == grams_in(pen.classes[..at])
+
     low = class.weight / width * width
     if bins.last()?.low != low { bins.push(Bin { low, fish: 0, grams: 0 }) }
     edit bin = bins[bins.size - 1]

@@ -8,7 +8,7 @@ pub spec fn is_nearest(rounded: Int, numerator: Int, denominator: Int) -> Bool {
 // Returns each size's share of `amount`. It's the running total that is rounded, and not each
 // share, so rounding errors don't add up.
 pub fn apportion(amount: Int, sizes: [Int]) -> List<Int> {
-  proved require amount >= 0, sizes.sum() > 0, every size in sizes { size >= 0 }
+  proved require amount >= 0, 0 < sizes.sum() <= Int.max_value(), every size in sizes { size >= 0 }
   claim result.size == sizes.size
   claim every i in 0..=sizes.size {
     is_nearest(result[..i].sum(), amount * sizes[..i].sum(), sizes.sum())
