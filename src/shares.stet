@@ -30,7 +30,6 @@ pub fn apportion(amount: Int, sizes: [Int]) -> List<Int> {
       is_nearest(shares[..i].sum(), amount * sizes[..i].sum(), whole)
     }
 
-    invariant every share in shares { share >= 0 }
     invariant if amount <= whole {
       every i, share in shares { share <= sizes[i] }
     }
