@@ -17,3 +17,9 @@
 5. A refused operation changes nothing and creates no pen (P5).
 6. No pen holds over 10,000,000 fish, and no fish weighs over 50,000 g.
 7. Shares are rounded exactly as R3 says, however large the pen.
+
+## Other rules
+- If standard input can't be read or standard output can't be written, the driver stops, says why on
+  standard error and exits 3. A closed output pipe ends it quietly, with 141.
+- The driver answers each line before it waits for more, so another program can converse with it.
+- In a library call, a negative number is `range`. In the driver it's `malformed`, for its sign.
