@@ -16,18 +16,18 @@ operation a line. SPEC.md has the operations and their rules.
     total 4 517
 
 ## The library
-A `Farm` has a method for each operation, which returns the answer or fails with a `Refusal`. From a
-file in src/:
+A `Farm` has a method for each operation, which returns the answer or fails with a `Refusal`, whose
+`word` is the spec's. From a file in src/:
 
 ```stet
 import ./farms { Farm }
 
-fn main() {
+test "moving smolt" {
   var farm = Farm()
   _ = farm.stock("north", 1000, 250)
   moved = farm.move("north", "south", 400)
-  Console.print("{moved.fish} fish, {moved.grams} g")  // 400 fish, 100000 g
-  _ = farm.die("south", 401) catch refusal { Console.print(refusal.word) }  // too-few
+  expect moved.fish == 400 and moved.grams == 100_000
+  expect farm.die("south", 401) fails :too_few
 }
 ```
 
