@@ -1,6 +1,6 @@
 // These tests run the real main on a simulated machine.
 
-import server/scenarios { CommandResult, run_command }
+import server/scenarios { CommandResult, becomes_true, run_command, start_command }
 
 fn with_driver(scene: fn()) { scenarios.run(main, autostart: false, scene) }
 
@@ -37,6 +37,27 @@ test "any argument prints usage, and nothing runs" with scenarios {
   input = each("", "stock a 1 1\n")
   with_driver(() => {
     expect run_command(arguments, input: input) == CommandResult { exit_code: 2, stderr: "usage\n" }
+  })
+}
+
+test "each line is answered before the driver waits for more" with scenarios {
+  with_driver(() => {
+    driver = start_command("")
+    driver.type_text("stock a 2 150\n")
+    expect becomes_true(1s, () => driver.stdout() == "ok 2 300\n")
+
+    // Part of the next line neither holds an answer back nor gets one.
+    driver.type_text("die b 1\nshow a 100\r")
+    expect becomes_true(1s, () => driver.stdout() == "ok 2 300\nerror no-pen\n")
+    expect driver.stderr() == "line 2: no-pen\n"
+
+    all_answers = "ok 2 300\nerror no-pen\n100 2 300\ntotal 2 300\n"
+    driver.type_text("\n")
+    expect becomes_true(1s, () => driver.stdout() == all_answers)
+
+    driver.close_input()
+    expect driver.wait_for_exit(1s) == 1
+    expect driver.stdout() == all_answers
   })
 }
 

@@ -1,0 +1,51 @@
+#!/bin/sh
+# Tests the built program, $PROGRAM, on real pipes and on output that can't be written. Each run has
+# a timeout, so one that hangs or reads on fails with 124.
+set -eu
+
+expect_equal() { [ "$1" = "$2" ] || { echo "expected '$2', but got '$1'"; exit 1; }; }
+
+# Each line is answered while the input is still open.
+mkfifo questions answers
+timeout 60 "$PROGRAM" < questions > answers 2> err &
+driver=$!
+exec 3> questions 4< answers
+
+# ask LINE ANSWER
+ask() {
+  echo "$1" >&3
+  read -r answer <&4 || answer='no answer'
+  expect_equal "$answer" "$2"
+}
+
+ask 'stock a 2 150' 'ok 2 300'
+ask 'die a 3' 'error too-few'
+ask 'die a 1' 'ok 1 150'
+exec 3>&- 4<&-
+code=0
+wait "$driver" || code=$?
+expect_equal "$code" 1
+
+# Output that can't be written stops the driver, which says why. That outranks a refusal, and holds
+# for a last line with no ending, whose answer is only written as the driver ends.
+check_full_output() {
+  code=0
+  timeout 60 "$PROGRAM" > /dev/full 2> err || code=$?
+  expect_equal "$code" 3
+  tail -n 1 err | grep -q '^stopped early: .*standard output'
+}
+
+printf 'stock a 1 1\n' | check_full_output
+printf 'stock a 1 1' | check_full_output
+printf 'die a 1\n' | check_full_output
+yes 'stock a 1 1' | check_full_output
+
+# A closed pipe ends the driver quietly, though its input never ends.
+yes 'stock a 1 1' | {
+  code=0
+  timeout 60 "$PROGRAM" 2> err || code=$?
+  echo "$code" > code
+} | head -n 1 > out
+expect_equal "$(cat out)" 'ok 1 1'
+expect_equal "$(cat err)" ''
+expect_equal "$(cat code)" 141
