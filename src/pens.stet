@@ -2,7 +2,7 @@
 
 must not panic
 
-import ./shares
+import ./shares { is_fair, share_of }
 import ./units { Count, Gain, Weight, max_fish }
 
 // `count` fish that each weigh `weight` grams.
@@ -29,6 +29,11 @@ pub spec fn grams_in(classes: [Class]) -> Int { classes.sum(class => class.weigh
 // How many fish weigh exactly `weight`.
 pub spec fn count_at(classes: [Class], weight: Int) -> Int {
   classes.sum(class => if class.weight == weight { class.count } else { 0 })
+}
+
+// How many fish weigh less than `weight`.
+pub spec fn count_below(classes: [Class], weight: Int) -> Int {
+  classes.sum(class => if class.weight < weight { class.count } else { 0 })
 }
 
 pub fn Class.grams(self) -> Int { @weight * @count }
@@ -80,6 +85,11 @@ fn Pen.add(edit self, count: Count, weight: Weight) {
 
 pub data Split { taken: Pen, remaining: Pen }
 
+// R4: how many fish of one weight are among `count` that are taken from the classes.
+pub spec fn taken_at(classes: [Class], count: Int, weight: Int) -> Int {
+  share_of(count, count_below(classes, weight), count_at(classes, weight), fish_in(classes))
+}
+
 // Takes `count` fish from across the classes, in proportion to their counts (R4). Returns none
 // unless `count` is from 1 to the pen's fish.
 pub fn split(pen: Pen, count: Int) -> Split? {
@@ -90,6 +100,20 @@ pub fn split(pen: Pen, count: Int) -> Split? {
       spec taken_here = count_at(parts.taken.classes, weight)
       spec left_here = count_at(parts.remaining.classes, weight)
       taken_here >= 0 and left_here >= 0 and taken_here + left_here == count_at(pen.classes, weight)
+    }
+  }
+
+  // R4.
+  claim if result is some(parts) {
+    every weight: Int {
+      count_at(parts.taken.classes, weight) == taken_at(pen.classes, count, weight)
+    }
+  }
+
+  // No weight gives a whole fish more or less than its exact proportion.
+  claim if result is some(parts) {
+    every weight: Int {
+      is_fair(count_at(parts.taken.classes, weight), count, count_at(pen.classes, weight), pen.fish)
     }
   }
 
@@ -110,7 +134,20 @@ pub fn split(pen: Pen, count: Int) -> Split? {
       count_at(taken, weight) + count_at(remaining, weight) == count_at(pen.classes[..at], weight)
     }
 
+    invariant every weight: Int {
+      count_at(taken, weight)
+        == if count_at(pen.classes[..at], weight) > 0 {
+          taken_at(pen.classes, count, weight)
+        } else {
+          0
+        }
+    }
+
     share = portions[at]
+    prove share == taken_at(pen.classes, count, class.weight) by {
+      counts_at_class(pen.classes, at)
+    }
+
     if share > 0 { taken.push(Class { ..class, count: share }) }
     if share < class.count {
       remaining.push(Class { ..class, count: class.count - share })
@@ -244,6 +281,13 @@ pub fn histogram(pen: Pen, width: Weight) -> Histogram {
 pub spec fn loses_nothing(whole: Pen, a: Pen, b: Pen) -> Bool {
   a.fish + b.fish == whole.fish
     and grams_in(a.classes) + grams_in(b.classes) == grams_in(whole.classes)
+}
+
+// A class has all the fish of its weight, and those ahead of it have all the lighter ones.
+proof fn counts_at_class(classes: [Class], at: Int) {
+  require is_ascending(classes), 0 <= at < classes.size
+  claim count_at(classes, classes[at].weight) == classes[at].count
+  claim count_below(classes, classes[at].weight) == fish_in(classes[..at])
 }
 
 // All of `done` is lighter than the next class to come, if there is one.
