@@ -57,5 +57,3 @@ files, network or other programs.
   created (R2), and which refusal is given.
 - By examples: reading lines, the driver's output and its exit codes. The scripts in test/ run the
   built driver, on inputs that include a full pen of 50,000 classes and lines of 10 MB and more.
-
-`pens.grow`, called directly, requires a pen that isn't empty, which is checked at run time.

@@ -228,12 +228,13 @@ pub fn sieve(pen: Pen, cut: Int) -> Sieved {
 }
 
 // Shares `gain` over the classes in proportion to their biomass, and then as evenly as whole grams
-// allow within each class (R5). Returns none if a fish would be too heavy.
+// allow within each class (R5). Returns none if the pen is empty, or a fish would be too heavy.
 pub fn grow(pen: Pen, gain: Gain) -> Pen? {
-  require pen.fish > 0
   claim if result is some(after) {
     after.fish == pen.fish and grams_in(after.classes) == grams_in(pen.classes) + gain
   }
+
+  if pen.fish == 0 { return none }
 
   portions = shares.apportion(gain, pen.classes.map(class => class.grams()))
   var grown = Pen()

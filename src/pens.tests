@@ -72,6 +72,8 @@ test "classes that grow to the same weight join" {
   expect grow(pen_of([(100, 2), (101, 1)]), 1) == pen_of([(100, 1), (101, 2)])
 }
 
+test "an empty pen can't grow" { expect grow(Pen(), each(1, 500_000_000_000)) is none }
+
 test "a fish may grow to 50,000 g, and not one gram more" {
   pen = pen_of([(1, 10_000_000)])
   expect grow(pen, 499_990_000_000) == pen_of([(50_000, 10_000_000)])
