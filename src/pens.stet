@@ -36,6 +36,11 @@ pub spec fn count_below(classes: [Class], weight: Int) -> Int {
   classes.sum(class => if class.weight < weight { class.count } else { 0 })
 }
 
+// What the fish that weigh less than `weight` weigh together.
+pub spec fn grams_below(classes: [Class], weight: Int) -> Int {
+  classes.sum(class => if class.weight < weight { class.weight * class.count } else { 0 })
+}
+
 pub fn Class.grams(self) -> Int { @weight * @count }
 
 pub fn Pen.new() -> Pen { Pen { classes: [], fish: 0 } }
@@ -72,6 +77,15 @@ pub fn Pen.stock(edit self, count: Count, weight: Weight) -> Bool {
 fn Pen.add(edit self, count: Count, weight: Weight) {
   proved require @has_room_for(count)
   claim grams_in(@classes) == grams_in(old @classes) + weight * count
+  claim every other: Int {
+    count_at(@classes, other)
+      == count_at(old @classes, other) + (if other == weight { count } else { 0 })
+  }
+
+  claim every other: Int {
+    count_below(@classes, other)
+      == count_below(old @classes, other) + (if weight < other { count } else { 0 })
+  }
 
   at = @classes.partition_point(class => class.weight < weight)
   if at < @classes.size and @classes[at].weight == weight {
@@ -227,12 +241,74 @@ pub fn sieve(pen: Pen, cut: Int) -> Sieved {
   }
 }
 
+// R5: the grams that one of the classes gets, out of a pen's `gain`.
+pub spec fn gain_of(classes: [Class], gain: Int, class: Class) -> Int {
+  share_of(gain, grams_below(classes, class.weight), class.weight * class.count, grams_in(classes))
+}
+
+// R5: how many of a class's fish weigh `weight`, once they've gained `share` grams between them.
+pub spec fn spread_at(class: Class, share: Int, weight: Int) -> Int {
+  lighter = class.weight + share / class.count
+  with_one_more = share % class.count
+  if weight == lighter {
+    class.count - with_one_more
+  } else if weight == lighter + 1 {
+    with_one_more
+  } else {
+    0
+  }
+}
+
+// R5: how many fish weigh `weight`, once the classes have gained `gain` grams between them.
+pub spec fn grown_at(classes: [Class], gain: Int, weight: Int) -> Int {
+  classes.sum(class => spread_at(class, gain_of(classes, gain, class), weight))
+}
+
+// Whether every class can take its share of `gain`, with no fish going over 50,000 g.
+pub spec fn can_gain(classes: [Class], gain: Int) -> Bool {
+  every class in classes {
+    gain_of(classes, gain, class) <= (50_000 - class.weight) * class.count
+  }
+}
+
+// Rounding never rules out a gain that would fit if all the fish grew by the same percentage.
+pub proof fn even_growth_fits(classes: [Class], gain: Gain) {
+  spec grams = grams_in(classes)
+
+  require every class in classes { class.weight * (grams + gain) <= 50_000 * grams }
+
+  claim can_gain(classes, gain)
+
+  prove every class in classes {
+    gain_of(classes, gain, class) <= (50_000 - class.weight) * class.count
+  } by {
+    fair_share_fits(class, gain_of(classes, gain, class), gain, grams)
+  }
+}
+
 // Shares `gain` over the classes in proportion to their biomass, and then as evenly as whole grams
 // allow within each class (R5). Returns none if the pen is empty, or a fish would be too heavy.
 pub fn grow(pen: Pen, gain: Gain) -> Pen? {
+  // R5.
+  claim (result is not none) == (pen.fish > 0 and can_gain(pen.classes, gain))
+  claim if result is some(after) {
+    every weight: Int {
+      count_at(after.classes, weight) == grown_at(pen.classes, gain, weight)
+    }
+  }
+
+  // Fish don't shrink: no weight has more fish below it than it had.
+  claim if result is some(after) {
+    every weight: Int {
+      count_below(after.classes, weight) <= count_below(pen.classes, weight)
+    }
+  }
+
   claim if result is some(after) {
     after.fish == pen.fish and grams_in(after.classes) == grams_in(pen.classes) + gain
   }
+
+  claim terminates
 
   if pen.fish == 0 { return none }
 
@@ -241,7 +317,21 @@ pub fn grow(pen: Pen, gain: Gain) -> Pen? {
   for at, class in pen.classes {
     invariant grown.fish == fish_in(pen.classes[..at])
     invariant grams_in(grown.classes) == grams_in(pen.classes[..at]) + portions[..at].sum()
+    invariant every other: Int {
+      count_at(grown.classes, other)
+        == pen.classes[..at].sum(done => spread_at(done, gain_of(pen.classes, gain, done), other))
+    }
 
+    invariant every other: Int {
+      count_below(grown.classes, other) <= count_below(pen.classes[..at], other)
+    }
+
+    invariant every done in pen.classes[..at] {
+      gain_of(pen.classes, gain, done) <= (50_000 - done.weight) * done.count
+    }
+
+    prove portions[at] == gain_of(pen.classes, gain, class) by { counts_at_class(pen.classes, at) }
+    prove grown.fish + class.count <= pen.fish
     weight = class.weight + portions[at] / class.count
     heavier_fish = portions[at] % class.count
     prove weight * (class.count - heavier_fish) + (weight + 1) * heavier_fish
@@ -289,6 +379,15 @@ proof fn counts_at_class(classes: [Class], at: Int) {
   require is_ascending(classes), 0 <= at < classes.size
   claim count_at(classes, classes[at].weight) == classes[at].count
   claim count_below(classes, classes[at].weight) == fish_in(classes[..at])
+  claim grams_below(classes, classes[at].weight) == grams_in(classes[..at])
+}
+
+proof fn fair_share_fits(class: Class, share: Int, gain: Int, grams: Int) {
+  require grams > 0, is_fair(share, gain, class.weight * class.count, grams)
+  require class.weight * (grams + gain) <= 50_000 * grams
+  claim share <= (50_000 - class.weight) * class.count
+
+  prove class.weight * gain * class.count <= (50_000 - class.weight) * grams * class.count
 }
 
 // All of `done` is lighter than the next class to come, if there is one.
