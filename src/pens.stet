@@ -41,12 +41,16 @@ pub spec fn grams_below(classes: [Class], weight: Int) -> Int {
   classes.sum(class => if class.weight < weight { class.weight * class.count } else { 0 })
 }
 
+pub spec fn is_total_of(totals: Totals, classes: [Class]) -> Bool {
+  totals.fish == fish_in(classes) and totals.grams == grams_in(classes)
+}
+
 pub fn Class.grams(self) -> Int { @weight * @count }
 
 pub fn Pen.new() -> Pen { Pen { classes: [], fish: 0 } }
 
 pub fn Pen.totals(self) -> Totals {
-  claim result.fish == fish_in(@classes) and result.grams == grams_in(@classes)
+  claim is_total_of(result, @classes)
 
   Totals { fish: @fish, grams: @classes.sum(class => class.grams()) }
 }
@@ -349,7 +353,28 @@ pub data Bin { low: Int, fish: Int, grams: Int }
 // `bins` are in ascending order, and none is empty.
 pub data Histogram { bins: List<Bin>, total: Totals }
 
+// R6: a bin starts at a multiple of the width, and has just the fish in its range.
+pub spec fn is_bin_of(bin: Bin, classes: [Class], width: Weight) -> Bool {
+  bin.low % width == 0
+    and bin.fish == count_below(classes, bin.low + width) - count_below(classes, bin.low)
+    and bin.grams == grams_below(classes, bin.low + width) - grams_below(classes, bin.low)
+}
+
+// Every bin that has fish is given once, lightest first, and the total is the classes'.
+pub spec fn is_histogram_of(shown: Histogram, classes: [Class], width: Weight) -> Bool {
+  bins = shown.bins
+  is_total_of(shown.total, classes)
+    and every bin in bins { bin.fish > 0 and is_bin_of(bin, classes, width) }
+    and every class in classes {
+      any bin in bins { bin.low <= class.weight < bin.low + width }
+    }
+    and every j in 0..bins.size {
+      every i in 0..j { bins[i].low < bins[j].low }
+    }
+}
+
 pub fn histogram(pen: Pen, width: Weight) -> Histogram {
+  claim is_histogram_of(result, pen.classes, width)
   claim result.bins.sum(bin => bin.fish) == result.total.fish
   claim result.bins.sum(bin => bin.grams) == result.total.grams
 
@@ -357,8 +382,24 @@ pub fn histogram(pen: Pen, width: Weight) -> Histogram {
   for at, class in pen.classes {
     invariant every bin in bins { bin.fish >= 0 and bin.grams >= 0 }
     invariant bins.sum(bin => bin.fish) == fish_in(pen.classes[..at])
+    invariant every bin in bins { bin.fish > 0 and is_bin_of(bin, pen.classes[..at], width) }
+    invariant every done in pen.classes[..at] {
+      any bin in bins { bin.low <= done.weight < bin.low + width }
+    }
+
+    invariant every j in 0..bins.size {
+      every i in 0..j { bins[i].low + width <= bins[j].low }
+    }
+
+    invariant if at == 0 {
+      bins.is_empty()
+    } else {
+      bins.last()?.low == pen.classes[at - 1].weight / width * width
+    }
 
     low = class.weight / width * width
+    prove low % width == 0 and low <= class.weight < low + width
+    prove if bins.last() is some(last) { last.low == low or last.low + width <= low }
     if bins.last()?.low != low { bins.push(Bin { low, fish: 0, grams: 0 }) }
     edit bin = bins[bins.size - 1]
     bin.fish += class.count
