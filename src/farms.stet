@@ -5,7 +5,7 @@
 
 must not panic
 
-import ./pens { Histogram, Pen, Totals }
+import ./pens { Class, Histogram, Pen, Totals, count_at, fish_in, grams_in }
 import ./refusals { Refusal }
 import ./units { Count, Gain, Weight }
 
@@ -18,6 +18,53 @@ pub type Farm { pub readonly pens: Map<Text, Pen> }
     if fails { identical(self, old self) }
   }
 
+// A pen that's absent has no classes.
+pub spec fn Farm.classes(self, name: Str) -> [Class] {
+  pen = @pens.get(name) else return []
+  pen.classes
+}
+
+pub spec fn Farm.count_at(self, name: Str, weight: Int) -> Int { count_at(@classes(name), weight) }
+
+// The pen is there (R2), with this many more fish and grams than before. A loss is negative.
+pub spec fn Farm.has_gained(self, before: Farm, name: Str, fish: Int, grams: Int) -> Bool {
+  @pens.has(name)
+    and fish_in(@classes(name)) == fish_in(before.classes(name)) + fish
+    and grams_in(@classes(name)) == grams_in(before.classes(name)) + grams
+}
+
+// No other pen was changed, created or removed.
+pub spec fn Farm.differs_only_in(self, before: Farm, names: [Str]) -> Bool {
+  every other: Text {
+    names.has(other) or @pens.get(other) == before.pens.get(other)
+  }
+}
+
+// Just `moved` went from the source to the destination, and no fish changed its weight.
+pub spec fn Farm.has_transferred(
+  self,
+  before: Farm,
+  source: Str,
+  destination: Str,
+  moved: Totals,
+) -> Bool {
+  @has_gained(before, source, -moved.fish, -moved.grams)
+    and @has_gained(before, destination, moved.fish, moved.grams)
+    and @differs_only_in(before, [source, destination])
+    and every weight: Int {
+      @count_at(source, weight) + @count_at(destination, weight)
+        == before.count_at(source, weight) + before.count_at(destination, weight)
+    }
+}
+
+// Each weight in the pen has lost its share of `count` fish (R4).
+pub spec fn Farm.has_thinned(self, before: Farm, name: Str, count: Int) -> Bool {
+  every weight: Int {
+    @count_at(name, weight)
+      == before.count_at(name, weight) - pens.taken_at(before.classes(name), count, weight)
+  }
+}
+
 pub fn is_name(name: Str) -> Bool {
   1 <= name.size <= max_name_size and name.bytes.all(c => name_chars.has(c))
 }
@@ -26,6 +73,20 @@ pub fn Farm.new() -> Farm { Farm { pens: Map() } }
 
 // Adds `count` fish of `weight` grams each, and returns what was added.
 pub fn Farm.stock(edit self, name: Str, count: Int, weight: Int) -> Totals fails Refusal {
+  claim if succeeds {
+    result.fish == count
+      and result.grams == count * weight
+      and @has_gained(old self, name, result.fish, result.grams)
+      and @differs_only_in(old self, [name])
+  }
+
+  claim if succeeds {
+    every other: Int {
+      @count_at(name, other)
+        == (old self).count_at(name, other) + (if other == weight { count } else { 0 })
+    }
+  }
+
   if not is_name(name) { fail :malformed }
   fish = Count.of(count) else fail :range
   grams_each = Weight.of(weight) else fail :range
@@ -37,6 +98,18 @@ pub fn Farm.stock(edit self, name: Str, count: Int, weight: Int) -> Totals fails
 
 // Adds `gain` grams to a pen's biomass, and returns the pen's new totals.
 pub fn Farm.grow(edit self, name: Str, gain: Int) -> Totals fails Refusal {
+  claim if succeeds {
+    pens.is_total_of(result, @classes(name))
+      and @has_gained(old self, name, 0, gain)
+      and @differs_only_in(old self, [name])
+  }
+
+  claim if succeeds {
+    every weight: Int {
+      @count_at(name, weight) == pens.grown_at((old self).classes(name), gain, weight)
+    }
+  }
+
   if not is_name(name) { fail :malformed }
   grams = Gain.of(gain) else fail :range
   edit pen = @pens.get(name) else fail :no_pen
@@ -48,6 +121,11 @@ pub fn Farm.grow(edit self, name: Str, gain: Int) -> Totals fails Refusal {
 
 // Removes `count` fish from across a pen's classes, and returns what was removed.
 pub fn Farm.die(edit self, name: Str, count: Int) -> Totals fails Refusal {
+  claim if succeeds { result.fish == count and @has_thinned(old self, name, count) }
+  claim if succeeds {
+    @has_gained(old self, name, -result.fish, -result.grams) and @differs_only_in(old self, [name])
+  }
+
   if not is_name(name) { fail :malformed }
   fish = Count.of(count) else fail :range
   edit pen = @pens.get(name) else fail :no_pen
@@ -59,6 +137,8 @@ pub fn Farm.die(edit self, name: Str, count: Int) -> Totals fails Refusal {
 
 // Returns a pen's histogram, in bins that are `width` grams wide.
 pub fn Farm.show(self, name: Str, width: Int) -> Histogram fails Refusal {
+  claim if succeeds { pens.is_histogram_of(result, @classes(name), width) }
+
   if not is_name(name) { fail :malformed }
   grams = Weight.of(width) else fail :range
   pen = @pens.get(name) else fail :no_pen
@@ -68,6 +148,11 @@ pub fn Farm.show(self, name: Str, width: Int) -> Histogram fails Refusal {
 
 // Transfers `count` fish from across a pen's classes, and returns what was transferred.
 pub fn Farm.move(edit self, source: Str, destination: Str, count: Int) -> Totals fails Refusal {
+  claim if succeeds { @has_transferred(old self, source, destination, result) }
+  claim if succeeds {
+    result.fish == count and @has_thinned(old self, source, count)
+  }
+
   if not (is_name(source) and is_name(destination)) { fail :malformed }
   fish = Count.of(count) else fail :range
   parts = pens.split(@source_pen(source, destination), fish) else fail :too_few
@@ -77,6 +162,14 @@ pub fn Farm.move(edit self, source: Str, destination: Str, count: Int) -> Totals
 
 // Transfers the fish that weigh `cut` grams or more, and returns what was transferred.
 pub fn Farm.grade(edit self, source: Str, destination: Str, cut: Int) -> Totals fails Refusal {
+  claim if succeeds { @has_transferred(old self, source, destination, result) }
+  claim if succeeds {
+    every weight: Int {
+      @count_at(source, weight)
+        == if weight < cut { (old self).count_at(source, weight) } else { 0 }
+    }
+  }
+
   if not (is_name(source) and is_name(destination)) { fail :malformed }
   grams = Weight.of(cut) else fail :range
   parts = pens.sieve(@source_pen(source, destination), grams)
@@ -86,6 +179,9 @@ pub fn Farm.grade(edit self, source: Str, destination: Str, cut: Int) -> Totals 
 
 // Transfers all of a pen's fish, and returns what was transferred.
 pub fn Farm.merge(edit self, source: Str, destination: Str) -> Totals fails Refusal {
+  claim if succeeds { @has_transferred(old self, source, destination, result) }
+  claim if succeeds { @classes(source).is_empty() }
+
   if not (is_name(source) and is_name(destination)) { fail :malformed }
 
   @transfer(source, destination, @source_pen(source, destination), Pen())
@@ -106,6 +202,15 @@ fn Farm.transfer(
   moved: Pen,
   take remaining: Pen,
 ) -> Totals fails Refusal {
+  proved require source != destination
+  proved require pens.loses_nothing(@pens.get(source) else Pen(), moved, remaining)
+  proved require every weight: Int {
+    count_at(moved.classes, weight) + count_at(remaining.classes, weight)
+      == @count_at(source, weight)
+  }
+
+  claim if succeeds { @has_transferred(old self, source, destination, result) }
+
   joined = pens.combine(@pens.get(destination) else Pen(), moved) else fail :limit
 
   @pens[destination] = joined
