@@ -66,6 +66,8 @@ pub spec fn Farm.has_thinned(self, before: Farm, name: Str, count: Int) -> Bool 
 }
 
 pub fn is_name(name: Str) -> Bool {
+  claim result == refusals.is_valid_name(name)
+
   1 <= name.size <= max_name_size and name.bytes.all(c => name_chars.has(c))
 }
 
@@ -73,6 +75,8 @@ pub fn Farm.new() -> Farm { Farm { pens: Map() } }
 
 // Adds `count` fish of `weight` grams each, and returns what was added.
 pub fn Farm.stock(edit self, name: Str, count: Int, weight: Int) -> Totals fails Refusal {
+  spec due = refusals.of_stock(old self, name, count, weight)
+  claim if due is some(refusal) { fails refusal } else { succeeds }
   claim if succeeds {
     result.fish == count
       and result.grams == count * weight
@@ -98,6 +102,8 @@ pub fn Farm.stock(edit self, name: Str, count: Int, weight: Int) -> Totals fails
 
 // Adds `gain` grams to a pen's biomass, and returns the pen's new totals.
 pub fn Farm.grow(edit self, name: Str, gain: Int) -> Totals fails Refusal {
+  spec due = refusals.of_grow(old self, name, gain)
+  claim if due is some(refusal) { fails refusal } else { succeeds }
   claim if succeeds {
     pens.is_total_of(result, @classes(name))
       and @has_gained(old self, name, 0, gain)
@@ -121,6 +127,8 @@ pub fn Farm.grow(edit self, name: Str, gain: Int) -> Totals fails Refusal {
 
 // Removes `count` fish from across a pen's classes, and returns what was removed.
 pub fn Farm.die(edit self, name: Str, count: Int) -> Totals fails Refusal {
+  spec due = refusals.of_die(old self, name, count)
+  claim if due is some(refusal) { fails refusal } else { succeeds }
   claim if succeeds { result.fish == count and @has_thinned(old self, name, count) }
   claim if succeeds {
     @has_gained(old self, name, -result.fish, -result.grams) and @differs_only_in(old self, [name])
@@ -137,6 +145,8 @@ pub fn Farm.die(edit self, name: Str, count: Int) -> Totals fails Refusal {
 
 // Returns a pen's histogram, in bins that are `width` grams wide.
 pub fn Farm.show(self, name: Str, width: Int) -> Histogram fails Refusal {
+  spec due = refusals.of_show(self, name, width)
+  claim if due is some(refusal) { fails refusal } else { succeeds }
   claim if succeeds { pens.is_histogram_of(result, @classes(name), width) }
 
   if not is_name(name) { fail :malformed }
@@ -148,6 +158,8 @@ pub fn Farm.show(self, name: Str, width: Int) -> Histogram fails Refusal {
 
 // Transfers `count` fish from across a pen's classes, and returns what was transferred.
 pub fn Farm.move(edit self, source: Str, destination: Str, count: Int) -> Totals fails Refusal {
+  spec due = refusals.of_move(old self, source, destination, count)
+  claim if due is some(refusal) { fails refusal } else { succeeds }
   claim if succeeds { @has_transferred(old self, source, destination, result) }
   claim if succeeds {
     result.fish == count and @has_thinned(old self, source, count)
@@ -162,6 +174,8 @@ pub fn Farm.move(edit self, source: Str, destination: Str, count: Int) -> Totals
 
 // Transfers the fish that weigh `cut` grams or more, and returns what was transferred.
 pub fn Farm.grade(edit self, source: Str, destination: Str, cut: Int) -> Totals fails Refusal {
+  spec due = refusals.of_grade(old self, source, destination, cut)
+  claim if due is some(refusal) { fails refusal } else { succeeds }
   claim if succeeds { @has_transferred(old self, source, destination, result) }
   claim if succeeds {
     every weight: Int {
@@ -179,6 +193,8 @@ pub fn Farm.grade(edit self, source: Str, destination: Str, cut: Int) -> Totals 
 
 // Transfers all of a pen's fish, and returns what was transferred.
 pub fn Farm.merge(edit self, source: Str, destination: Str) -> Totals fails Refusal {
+  spec due = refusals.of_merge(old self, source, destination)
+  claim if due is some(refusal) { fails refusal } else { succeeds }
   claim if succeeds { @has_transferred(old self, source, destination, result) }
   claim if succeeds { @classes(source).is_empty() }
 
@@ -209,6 +225,8 @@ fn Farm.transfer(
       == @count_at(source, weight)
   }
 
+  spec fits = fish_in((old self).classes(destination)) + moved.fish <= 10_000_000
+  claim if fits { succeeds } else { fails :limit }
   claim if succeeds { @has_transferred(old self, source, destination, result) }
 
   joined = pens.combine(@pens.get(destination) else Pen(), moved) else fail :limit

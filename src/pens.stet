@@ -232,6 +232,7 @@ pub fn sieve(pen: Pen, cut: Int) -> Sieved {
       and count_at(result.rest.classes, weight) == (if weight < cut { 0 } else { count })
   }
 
+  claim result.below.fish == count_below(pen.classes, cut)
   claim loses_nothing(pen, result.below, result.rest)
   claim terminates
 
