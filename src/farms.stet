@@ -18,6 +18,18 @@ pub type Farm { pub readonly pens: Map<Text, Pen> }
     if fails { identical(self, old self) }
   }
 
+  // P4. A farm starts empty, and these three claim just what they do to its totals.
+  claim every pub method except [stock, grow, die] { @totals_differ_by(old self, 0, 0) }
+
+pub spec fn Farm.fish(self) -> Int { @pens.values().sum(pen => fish_in(pen.classes)) }
+
+pub spec fn Farm.grams(self) -> Int { @pens.values().sum(pen => grams_in(pen.classes)) }
+
+// The whole farm has this many more fish and grams than before. A loss is negative.
+pub spec fn Farm.totals_differ_by(self, before: Farm, fish: Int, grams: Int) -> Bool {
+  @fish() == before.fish() + fish and @grams() == before.grams() + grams
+}
+
 // A pen that's absent has no classes.
 pub spec fn Farm.classes(self, name: Str) -> [Class] {
   pen = @pens.get(name) else return []
@@ -71,7 +83,11 @@ pub fn is_name(name: Str) -> Bool {
   1 <= name.size <= max_name_size and name.bytes.all(c => name_chars.has(c))
 }
 
-pub fn Farm.new() -> Farm { Farm { pens: Map() } }
+pub fn Farm.new() -> Farm {
+  claim result.pens.is_empty()
+
+  Farm { pens: Map() }
+}
 
 // Adds `count` fish of `weight` grams each, and returns what was added.
 pub fn Farm.stock(edit self, name: Str, count: Int, weight: Int) -> Totals fails Refusal {
@@ -90,6 +106,8 @@ pub fn Farm.stock(edit self, name: Str, count: Int, weight: Int) -> Totals fails
         == (old self).count_at(name, other) + (if other == weight { count } else { 0 })
     }
   }
+
+  claim if succeeds { @totals_differ_by(old self, count, count * weight) }
 
   if not is_name(name) { fail :malformed }
   fish = Count.of(count) else fail :range
@@ -116,6 +134,8 @@ pub fn Farm.grow(edit self, name: Str, gain: Int) -> Totals fails Refusal {
     }
   }
 
+  claim if succeeds { @totals_differ_by(old self, 0, gain) }
+
   if not is_name(name) { fail :malformed }
   grams = Gain.of(gain) else fail :range
   edit pen = @pens.get(name) else fail :no_pen
@@ -133,6 +153,8 @@ pub fn Farm.die(edit self, name: Str, count: Int) -> Totals fails Refusal {
   claim if succeeds {
     @has_gained(old self, name, -result.fish, -result.grams) and @differs_only_in(old self, [name])
   }
+
+  claim if succeeds { @totals_differ_by(old self, -count, -result.grams) }
 
   if not is_name(name) { fail :malformed }
   fish = Count.of(count) else fail :range
