@@ -26,6 +26,9 @@ const words_needed = 5
 // Runs the operation on a line, which comes without its ending, and returns the lines to print.
 // A blank line has none.
 pub fn run(edit farm: Farm, line: [u8]) -> Text fails Refusal {
+  // P5, for a line's own refusals too.
+  claim if fails { identical(farm, old farm) }
+
   // A byte that isn't UTF-8 becomes U+FFFD, which no field accepts either.
   text = line.utf8_lossy()
   Command { operation, names, numbers } = parse(text) else return ""

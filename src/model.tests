@@ -2,6 +2,7 @@
 // each refusal (P5), and against a model that's written from the spec and shares no logic with it.
 
 import random
+import ./commands
 import ./farms { Farm }
 import ./pens { Bin, Histogram, Totals }
 import ./refusals { Refusal }
@@ -216,4 +217,34 @@ test "long runs match the model and the books, and meet every refusal of a well-
   }
 
   expect answers.count(answer => answer is :refused(_)) < answers.size / 2
+}
+
+fn line_of(step: Step) -> Text {
+  match step {
+    :stock(p, count, weight) => "stock {p.name} {count} {weight}"
+    :grow(p, gain) => "grow {p.name} {gain}"
+    :move(p, q, count) => "move {p.name} {q.name} {count}"
+    :die(p, count) => "die {p.name} {count}"
+    :grade(p, q, cut) => "grade {p.name} {q.name} {cut}"
+    :merge(p, q) => "merge {p.name} {q.name}"
+    :show(p, width) => "show {p.name} {width}"
+  }
+}
+
+// The proofs stop at the farm's methods, so this covers the text on either side of them.
+test "lines of text get the model's answers" (seed: u16) {
+  var rng = random.new(seed), farm = Farm(), model: Model = Map()
+  for _ in 0..60 {
+    step = draw_step(edit rng)
+    printed = commands.run(edit farm, line_of(step)) catch refusal { "{refusal.word}" }
+    answer = apply_to_model(edit model, step) catch refusal { Answer.refused(refusal) }
+    expect printed == match answer {
+      :ok(totals) => "ok {totals.fish} {totals.grams}\n"
+      :shown(Histogram { bins, total }) => bins
+          .map(bin => "{bin.low} {bin.fish} {bin.grams}\n")
+          .join("")
+        + "total {total.fish} {total.grams}\n"
+      :refused(refusal) => "{refusal.word}"
+    }
+  }
 }
