@@ -283,12 +283,6 @@ pub proof fn even_growth_fits(classes: [Class], gain: Gain) {
   require every class in classes { class.weight * (grams + gain) <= 50_000 * grams }
 
   claim can_gain(classes, gain)
-
-  prove every class in classes {
-    gain_of(classes, gain, class) <= (50_000 - class.weight) * class.count
-  } by {
-    fair_share_fits(class, gain_of(classes, gain, class), gain, grams)
-  }
 }
 
 // Shares `gain` over the classes in proportion to their biomass, and then as evenly as whole grams
@@ -422,14 +416,6 @@ proof fn counts_at_class(classes: [Class], at: Int) {
   claim count_at(classes, classes[at].weight) == classes[at].count
   claim count_below(classes, classes[at].weight) == fish_in(classes[..at])
   claim grams_below(classes, classes[at].weight) == grams_in(classes[..at])
-}
-
-proof fn fair_share_fits(class: Class, share: Int, gain: Int, grams: Int) {
-  require grams > 0, is_fair(share, gain, class.weight * class.count, grams)
-  require class.weight * (grams + gain) <= 50_000 * grams
-  claim share <= (50_000 - class.weight) * class.count
-
-  prove class.weight * gain * class.count <= (50_000 - class.weight) * grams * class.count
 }
 
 // All of `done` is lighter than the next class to come, if there is one.

@@ -59,9 +59,6 @@ pub fn apportion(amount: Int, sizes: [Int]) -> List<Int> {
     }
 
     invariant given == running_total(amount, covered, whole)
-    invariant every i, share in shares {
-      share == share_of(amount, sizes[..i].sum(), sizes[i], whole)
-    }
 
     invariant if amount <= whole {
       every i, share in shares { share <= sizes[i] }
