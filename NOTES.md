@@ -17,9 +17,16 @@
 5. A refused operation changes nothing and creates no pen (P5).
 6. No pen holds over 10,000,000 fish, and no fish weighs over 50,000 g.
 7. Shares are rounded exactly as R3 says, however large the pen.
+8. Moves, deaths and growth fall on each weight in proportion, to within one fish or one gram
+   (R4, R5), and growth never makes fish lighter.
+9. An answer is what really happened, and no pen changes unless I named it.
+10. A histogram has every fish once, in the right bin (R6).
+11. An operation is refused only for a reason in the spec, and with the first that applies.
 
 ## Other rules
 - If standard input can't be read or standard output can't be written, the driver stops, says why on
   standard error and exits 3. A closed output pipe ends it quietly, with 141.
 - The driver answers each line before it waits for more, so another program can converse with it.
 - In a library call, a negative number is `range`. In the driver it's `malformed`, for its sign.
+- `pens.grow` gives none both for an empty pen and for a fish that would be too heavy. A farm's
+  `grow` tells them apart, as `too-few` and `limit`.

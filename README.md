@@ -31,29 +31,53 @@ test "moving smolt" {
 }
 ```
 
-src/pens.stet has `split`, `combine` and `sieve`, which work on pens without a farm.
+src/pens.stet has `split`, `combine`, `sieve`, `grow` and `histogram`, which work on pens without a
+farm.
 
 ## What's proved
-- A pen's classes are in ascending weight, with none empty or repeated. It holds at most 10,000,000
-  fish, each of 1 to 50,000 g.
+Of pens:
+- A pen's classes are in ascending weight, with none empty or repeated (R1). It holds at most
+  10,000,000 fish, each of 1 to 50,000 g.
 - `split` succeeds exactly when the count is from 1 to the pen's fish. It takes exactly that many,
-  and at every weight the two counts are nonnegative and sum to the original (P1).
+  and at every weight the two counts are nonnegative and sum to the original (P1). Each weight gives
+  the share that R3 and R4 say, which is less than one fish from its exact proportion.
 - `combine` succeeds exactly when the fish total at most 10,000,000, and each weight's count is then
   the sum of the two (P2).
 - `sieve` gives exactly the fish below the cut, and exactly the rest (P3).
-- Those three keep every gram. Stocking a pen adds just the fish that were given. When a pen's
-  growth succeeds, it keeps its fish and gains exactly the grams that were given.
-- The function that works out shares rounds exactly as R3 says.
-- A histogram's bins add up to its total.
-- A farm's method that refuses leaves the farm unchanged (P5), and none of them can panic or
-  overflow, whatever its arguments.
+- Those three keep every gram. Stocking a pen adds just the fish that were given.
+- `grow` succeeds exactly when the pen has fish and none would go over 50,000 g. The fish then have
+  the weights that R3 and R5 say. The pen keeps its fish and gains exactly the grams that were
+  given, and no weight has more fish below it than before. Rounding never refuses a gain that would
+  fit if all the fish grew by the same percentage.
+- A histogram's bins ascend, and none is empty. Every fish is in the bin that R6 says, each bin has
+  just its own fish and grams, and the bins add up to the total, which is the pen's.
 
-The compiler also checks that the library does no input or output, and that the driver uses no
-files, network or other programs.
+Of a farm's methods, whatever their arguments:
+- A call is refused exactly when the spec says, with the first refusal that applies, and then leaves
+  the farm unchanged (P5).
+- A call that succeeds leaves the pens that it names with the spec's count at every weight, and
+  creates the stocked or destination pen if it's absent (R2). No pen is removed, and no other is
+  changed or created.
+- The answer is the fish and grams that were added, transferred or removed. For `grow` it's the
+  pen's new totals, and for `show` it's that pen's histogram.
+- The books balance (P4). A farm starts empty. `stock` adds just its fish and grams to the farm's
+  totals, `grow` adds just its gain, `die` removes just what it answers, and no other method changes
+  them.
+- None can panic or overflow.
+
+The proofs stop at those methods. Of the driver, all that's proved is that a refused line leaves the
+farm unchanged. The compiler also checks that the library does no input or output, and that the
+driver uses no files, network or other programs.
 
 ## What's only tested
-- Against a model of the spec, on generated operations: that the farm's books balance (P4), that
-  each share goes to the right fish (R4, R5) and each fish to the right bin (R6), which pens are
-  created (R2), and which refusal is given.
-- By examples: reading lines, the driver's output and its exit codes. The scripts in test/ run the
-  built driver, on inputs that include a full pen of 50,000 classes and lines of 10 MB and more.
+- That a line of text makes the right call and prints its answer: by examples, and on generated
+  lines against a model of the spec. That model also checks the farm, apart from the proofs.
+- By examples: line endings, the refusals that come from reading a line's fields, line numbers and
+  exit codes, and that each line is answered before the driver waits for more.
+- By the scripts in test/, on the built driver: unreadable input, unwritable output and a closed
+  pipe, a full pen of 50,000 classes, and lines of 10 MB and more.
+
+## What's checked at run time
+`Pen.stock`, `pens.grow` and `pens.histogram` take their numbers as the ranged types in
+src/units.stet. Code that calls them directly with a number outside its range panics, so convert it
+first, as with `Gain.of`. A farm's methods do that, and refuse it as `range`.

@@ -18,7 +18,7 @@ pub type Farm { pub readonly pens: Map<Text, Pen> }
     if fails { identical(self, old self) }
   }
 
-  // P4. A farm starts empty, and these three claim just what they do to its totals.
+  // P4. A farm starts empty, and only three methods change its totals. Each claims by how much.
   claim every pub method except [stock, grow, die] { @totals_differ_by(old self, 0, 0) }
 
 pub spec fn Farm.fish(self) -> Int { @pens.values().sum(pen => fish_in(pen.classes)) }
