@@ -16,11 +16,12 @@ operation a line. SPEC.md has the operations and their rules.
     total 4 517
 
 ## The library
-A `Farm` has a method for each operation, which returns the answer or fails with a `Refusal`, whose
-`word` is the spec's. From a file in src/:
+Add it to your Stet project with `stet add DIR/src salmon/farms`, where DIR is this folder. A `Farm`
+has a method for each operation, which returns the answer or fails with a `Refusal`, whose `word` is
+the spec's.
 
 ```stet
-import ./farms { Farm }
+import salmon/farms { Farm }
 
 test "moving smolt" {
   var farm = Farm()
@@ -31,8 +32,9 @@ test "moving smolt" {
 }
 ```
 
-src/pens.stet has `split`, `combine`, `sieve`, `grow` and `histogram`, which work on pens without a
-farm.
+`salmon/farms/pens` has `split`, `combine`, `sieve`, `grow` and `histogram`, which work on pens
+without a farm. `Refusal` is in `salmon/farms/refusals`, and the ranged types for numbers are in
+`salmon/farms/units`.
 
 ## What's proved
 Of pens:
@@ -76,6 +78,7 @@ driver uses no files, network or other programs.
   exit codes, and that each line is answered before the driver waits for more.
 - By the scripts in test/, on the built driver: unreadable input, unwritable output and a closed
   pipe, a full pen of 50,000 classes, and lines of 10 MB and more.
+- By test/library.sh: that another project can add the library and use all of it.
 
 ## What's checked at run time
 `Pen.stock`, `pens.grow` and `pens.histogram` take their numbers as the ranged types in

@@ -3,6 +3,8 @@
 // The methods take any text and any number, and check them in the order of the spec's refusals.
 // None edits the farm until nothing is left that could refuse.
 
+pub module
+
 must not panic
 
 import ./pens { Class, Histogram, Pen, Totals, count_at, fish_in, grams_in }

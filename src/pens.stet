@@ -1,5 +1,7 @@
 // One pen's weight distribution.
 
+pub module
+
 must not panic
 
 import ./shares { is_fair, share_of }

@@ -1,6 +1,8 @@
 // The refusals, and the spec's rules for which one each call is due. The farm's claims use those
 // rules, which spell out the spec's limits so that they share no constant or test with its code.
 
+pub module
+
 import ./farms { Farm }
 import ./pens { can_gain, count_below, fish_in }
 

@@ -1,5 +1,7 @@
 // The spec's limits, as types.
 
+pub module
+
 pub const max_fish = 10_000_000
 pub const max_weight = 50_000
 
