@@ -49,3 +49,19 @@ yes 'stock a 1 1' | {
 expect_equal "$(cat out)" 'ok 1 1'
 expect_equal "$(cat err)" ''
 expect_equal "$(cat code)" 141
+
+# Answers that are appended to the input file aren't read back as operations. The limit on a file's
+# size stops a driver that would otherwise fill the disk.
+echo 'stock a 1 1' > log
+code=0
+(ulimit -f 100; timeout 60 "$PROGRAM" < log >> log 2> /dev/null) || code=$?
+expect_equal "$code" 0
+expect_equal "$(cat log)" 'stock a 1 1
+ok 1 1'
+
+echo 'feed a 1' > log
+code=0
+(ulimit -f 100; timeout 60 "$PROGRAM" < log > /dev/null 2>> log) || code=$?
+expect_equal "$code" 1
+expect_equal "$(cat log)" 'feed a 1
+line 1: unknown-op'
