@@ -27,6 +27,9 @@
 - If standard input can't be read or standard output can't be written, the driver stops, says why on
   standard error and exits 3. A closed output pipe ends it quietly, with 141.
 - The driver answers each line before it waits for more, so another program can converse with it.
+- With `< FILE`, the driver reads only what the file held at the start, so answers that are appended
+  to it aren't run. If the file gets shorter meanwhile, that's unreadable input. A file that's
+  already partly read, or is opened with `<>`, is read like a pipe, with no such protection.
 - In a library call, a negative number is `range`. In the driver it's `malformed`, for its sign.
 - `pens.grow` gives none both for an empty pen and for a fish that would be too heavy. A farm's
   `grow` tells them apart, as `too-few` and `limit`.

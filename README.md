@@ -76,8 +76,8 @@ driver uses no files, network or other programs.
   lines against a model of the spec. That model also checks the farm, apart from the proofs.
 - By examples: line endings, the refusals that come from reading a line's fields, line numbers and
   exit codes, and that each line is answered before the driver waits for more.
-- By the scripts in test/, on the built driver: unreadable input, unwritable output and a closed
-  pipe, a full pen of 50,000 classes, and lines of 10 MB and more.
+- By the scripts in test/, on the built driver: unreadable input, unwritable output, a closed pipe,
+  an input file that grows or shrinks, a full pen of 50,000 classes, and lines of 10 MB and more.
 - By test/library.sh: that another project can add the library and use all of it.
 
 ## What's checked at run time

@@ -20,8 +20,10 @@ fn main() -> u8 {
 // Answers each line as it arrives, and returns whether any was refused.
 fn run_input(print: fn([u8]) fails io.Error) -> Bool {
   var farm = Farm(), was_any_refused = false
-  var lines = streams.LineReader(system.no_limit)
-  while lines.next(() => io.read_stdin_chunk()) {
+
+  // A file is read only to the size that it has now, since the answers may be appended to it.
+  var input = io.stdin(), lines = streams.LineReader(system.no_limit)
+  while lines.next(() => input.next()) {
     answer = commands.run(edit farm, without_ending(lines.line_with_ending())) catch refusal {
       print("error {refusal.word}\n")
       io.print_error("line {lines.number}: {refusal.word}")

@@ -65,3 +65,13 @@ code=0
 expect_equal "$code" 1
 expect_equal "$(cat log)" 'feed a 1
 line 1: unknown-op'
+
+# A file that's emptied while it's being read doesn't look like a finished run.
+yes 'stock a 1 1' | head -n 500000 > log
+{
+  code=0
+  timeout 60 "$PROGRAM" < log 2> err || code=$?
+  echo "$code" > code
+} | { read -r answer; : > log; cat > /dev/null; }
+expect_equal "$(cat code)" 3
+grep -q '^stopped early: .*standard input' err
