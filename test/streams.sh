@@ -40,6 +40,13 @@ printf 'stock a 1 1' | check_full_output
 printf 'die a 1\n' | check_full_output
 yes 'stock a 1 1' | check_full_output
 
+# It stops at once, even if the input stays open and has no more to give.
+mkfifo idle
+exec 3<> idle
+echo 'stock a 1 1' >&3
+check_full_output < idle
+exec 3>&-
+
 # A closed pipe ends the driver quietly, though its input never ends.
 yes 'stock a 1 1' | {
   code=0
