@@ -7,6 +7,13 @@ import ./commands
 import ./farms { Farm }
 
 fn main() -> u8 {
+  // The driver never waits for input while an answer is unwritten or lost.
+  claim before io.Reader.next(_) {
+    after Stdout.write(_) returned _ { Stdout.flush returned :done }
+  }
+
+  claim never uses Stdin except [io.stdin, io.Reader.next]
+
   if not Env.args().is_empty() { return io.report(2, "usage") }
 
   var was_any_refused = false
