@@ -67,17 +67,19 @@ Of a farm's methods, whatever their arguments:
   them.
 - None can panic or overflow.
 
-The proofs stop at those methods. Of the driver, all that's proved is that a refused line leaves the
-farm unchanged. The compiler also checks that the library does no input or output, and that the
-driver uses no files, network or other programs.
+The proofs stop at those methods. Of the driver, two things are proved: a refused line leaves the
+farm unchanged, and it never waits for input until all that it has printed is written out. The
+compiler also checks that the library does no input or output, and that the driver opens no files
+and uses no network or other programs.
 
 ## What's only tested
 - That a line of text makes the right call and prints its answer: by examples, and on generated
   lines against a model of the spec. That model also checks the farm, apart from the proofs.
 - By examples: line endings, the refusals that come from reading a line's fields, line numbers and
   exit codes, and that each line is answered before the driver waits for more.
-- By the scripts in test/, on the built driver: unreadable input, unwritable output, a closed pipe,
-  an input file that grows or shrinks, a full pen of 50,000 classes, and lines of 10 MB and more.
+- By the scripts in test/, on the built driver: unreadable input, unwritable output, a slow reader,
+  a closed pipe, an input file that grows or shrinks, a full pen of 50,000 classes, and lines of
+  10 MB and more.
 - By test/library.sh: that another project can add the library and use all of it.
 
 ## What's checked at run time

@@ -30,7 +30,7 @@ fn run_input(print: fn([u8]) fails io.Error) -> Bool {
 
   // A file is read only to the size that it has now, since the answers may be appended to it.
   var input = io.stdin(), lines = streams.LineReader(system.no_limit)
-  while lines.next(() => input.next()) {
+  while lines.next(() => flush_and_read(edit input)) {
     answer = commands.run(edit farm, without_ending(lines.line_with_ending())) catch refusal {
       print("error {refusal.word}\n")
       io.print_error("line {lines.number}: {refusal.word}")
@@ -42,6 +42,12 @@ fn run_input(print: fn([u8]) fails io.Error) -> Bool {
   }
 
   was_any_refused
+}
+
+// A read flushes by itself, but would go on to wait even if that failed.
+fn flush_and_read(edit input: io.Reader) -> List<u8>? {
+  if Stdout.flush() is :failed(reason) { fail io.Error { path: "standard output", reason } }
+  input.next()
 }
 
 // A CR is part of the ending only if an LF follows it.

@@ -47,6 +47,10 @@ echo 'stock a 1 1' >&3
 check_full_output < idle
 exec 3>&-
 
+# A reader that's only slow gets every answer.
+yes 'stock a 1 1' | head -n 200000 | timeout 60 "$PROGRAM" | { sleep 3; wc -l; } > out
+expect_equal "$(($(cat out)))" 200000
+
 # A closed pipe ends the driver quietly, though its input never ends.
 yes 'stock a 1 1' | {
   code=0
