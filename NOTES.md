@@ -3,9 +3,15 @@
 ## Open questions
 - The spec gives the driver ASCII, and doesn't say what other bytes do. Here they are ordinary
   characters that fit no field, so the line is `unknown-op` or `malformed`. That includes a
-  byte-order mark, and a CR with no LF after it, even as the input's last byte.
-- R3 isn't neutral for small counts: `die P 1` always takes the median fish, so a hundred single
-  deaths leave a different pen from one `die P 100`. The program follows R3. Is that intended?
+  byte-order mark, and a CR with no LF after it, even as the input's last byte. So a file that's
+  saved with a byte-order mark has its first line refused, and the rest run. Should it be skipped?
+- R3 isn't neutral for small amounts: `die P 1` always takes the median fish. From ten classes of
+  100 fish, 500 single deaths empty the middle four, where one `die P 500` halves each. Growth is
+  alike: with 100 fish each of 1, 2 and 3 kg, a hundred of `grow P 1` give all 100 g to one fish.
+  The program follows R3. Is that intended? The alternative is to carry remainders between calls.
+- `Pen.stock`, `pens.grow` and `pens.histogram` aren't in the spec, and take ranged types, so a
+  caller that passes a number outside its range panics. A farm's methods refuse it as `range`.
+  Should those three refuse it too?
 
 ## Rules that must always hold
 1. Moving or losing some of a pen's fish takes exactly as many as I asked for, and never a fish

@@ -65,7 +65,7 @@ Of a farm's methods, whatever their arguments:
 - The books balance (P4). A farm starts empty. `stock` adds just its fish and grams to the farm's
   totals, `grow` adds just its gain, `die` removes just what it answers, and no other method changes
   them.
-- None can panic or overflow.
+- None can panic or overflow. That each one finishes is only tested.
 
 The proofs stop at those methods. Of the driver, two things are proved: a refused line leaves the
 farm unchanged, and it never waits for input until all that it has printed is written out. The
@@ -75,8 +75,9 @@ and uses no network or other programs.
 ## What's only tested
 - That a line of text makes the right call and prints its answer: by examples, and on generated
   lines against a model of the spec. That model also checks the farm, apart from the proofs.
-- By examples: line endings, the refusals that come from reading a line's fields, line numbers and
-  exit codes, and that each line is answered before the driver waits for more.
+- By examples: line endings, the refusals that come from reading a line's fields, how each refusal's
+  word is spelled, line numbers and exit codes, and that each line is answered before the driver
+  waits for more.
 - By the scripts in test/, on the built driver: unreadable input, unwritable output, a slow reader,
   a closed pipe, an input file that grows or shrinks, a full pen of 50,000 classes, and lines of
   10 MB and more.
@@ -84,5 +85,5 @@ and uses no network or other programs.
 
 ## What's checked at run time
 `Pen.stock`, `pens.grow` and `pens.histogram` take their numbers as the ranged types in
-src/units.stet. Code that calls them directly with a number outside its range panics, so convert it
-first, as with `Gain.of`. A farm's methods do that, and refuse it as `range`.
+`salmon/farms/units`. Code that calls them directly with a number outside its range panics, so
+convert it first, as with `Gain.of`. A farm's methods do that, and refuse it as `range`.
