@@ -1,17 +1,7 @@
 # Notes
 
 ## Open questions
-- The spec gives the driver ASCII, and doesn't say what other bytes do. Here they are ordinary
-  characters that fit no field, so the line is `unknown-op` or `malformed`. That includes a
-  byte-order mark, and a CR with no LF after it, even as the input's last byte. So a file that's
-  saved with a byte-order mark has its first line refused, and the rest run. Should it be skipped?
-- R3 isn't neutral for small amounts: `die P 1` always takes the median fish. From ten classes of
-  100 fish, 500 single deaths empty the middle four, where one `die P 500` halves each. Growth is
-  alike: with 100 fish each of 1, 2 and 3 kg, a hundred of `grow P 1` give all 100 g to one fish.
-  The program follows R3. Is that intended? The alternative is to carry remainders between calls.
-- `Pen.stock`, `pens.grow` and `pens.histogram` aren't in the spec, and take ranged types, so a
-  caller that passes a number outside its range panics. A farm's methods refuse it as `range`.
-  Should those three refuse it too?
+None.
 
 ## Rules that must always hold
 1. Moving or losing some of a pen's fish takes exactly as many as I asked for, and never a fish
@@ -19,8 +9,9 @@
 2. Putting two pens together loses no fish, changes no weight, and is refused only when the pen
    would hold over 10,000,000 (P2).
 3. Grading leaves every fish on the right side of the cut (P3).
-4. My books balance: fish are stocked minus dead, and grams are stocked plus gained minus dead (P4).
-5. A refused operation changes nothing and creates no pen (P5).
+4. My farm's fish are stocked minus dead minus harvested, and its grams are stocked plus gained
+   minus dead minus harvested (P4).
+5. A refused operation changes nothing, creates no pen and is never booked (P5).
 6. No pen holds over 10,000,000 fish, and no fish weighs over 50,000 g.
 7. Shares are rounded exactly as R3 says, however large the pen.
 8. Moves, deaths and growth fall on each weight in proportion, to within one fish or one gram
@@ -28,8 +19,17 @@
 9. An answer is what really happened, and no pen changes unless I named it.
 10. A histogram has every fish once, in the right bin (R6).
 11. An operation is refused only for a reason in the spec, and with the first that applies.
+12. A harvest never overloads the boat, never takes a fish below the cut, and stops only when the
+    eligible fish run out or the next larger catch wouldn't fit (P6).
+13. Every pen's books balance, in fish and in grams: stocked + gained + in − out − dead − harvested
+    is its total. Over the farm, in equals out (P7). The sums are exact, however large (R9).
+14. The sale sizes list every harvested fish exactly once (P8).
+15. A plan gives just the answer or refusal that the harvest would, and changes nothing.
 
 ## Other rules
+- Bytes outside ASCII are ordinary characters that fit no field, so the line is `unknown-op` or
+  `malformed`. So is a CR with no LF after it, even as the input's last byte. A file that's saved
+  with a byte-order mark has its first line refused, and the rest run.
 - If standard input can't be read or standard output can't be written, the driver stops, says why on
   standard error and exits 3. A closed output pipe ends it quietly, with 141.
 - The driver answers each line before it waits for more, so another program can converse with it.

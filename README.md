@@ -4,6 +4,10 @@ A library that tracks the weight distribution of each pen on a salmon farm throu
 grading, transfers and deaths, in whole fish and whole grams. It comes with a driver that reads one
 operation a line. SPEC.md has the operations and their rules.
 
+Book small deaths and gains together where you can. Each operation is rounded by itself (R3), so
+many tiny ones all fall on the middle weights. From ten classes of 100 fish, 500 of `die P 1` empty
+the middle four, where one `die P 500` halves each.
+
 ## The driver
 `stet build` writes it to tmp/main.
 
