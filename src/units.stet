@@ -12,3 +12,6 @@ pub type Weight = Int where 1 <= it <= max_weight
 
 // In grams, for a whole pen.
 pub type Gain = Int where 1 <= it <= 500_000_000_000
+
+// The most live grams that a boat takes.
+pub type Load = Int where 1 <= it <= 500_000_000_000

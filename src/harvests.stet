@@ -1,0 +1,30 @@
+// Which of a pen's fish go on the boat.
+
+pub module
+
+must not panic
+
+import ./pens { Pen, Split }
+import ./units { Load, Weight }
+
+// Takes the largest catch that fits in `load` from the fish that weigh `cut` or more (R7). Returns
+// none if there are no such fish, or the catch of one doesn't fit.
+internal fn boatload(pen: Pen, load: Load, cut: Weight) -> Split? {
+  graded = pens.sieve(pen, cut)
+  caught = try pens.split(graded.rest, largest_catch(graded.rest, load))
+  remaining = pens.combine(graded.below, caught.remaining) else never
+  Split { taken: take caught.taken, remaining }
+}
+
+// Returns how many fish are in the largest catch that fits, which may be 0. A larger catch can have
+// fewer fish of some weight, but it's always heavier, so a binary search finds the answer.
+fn largest_catch(eligible: Pen, load: Load) -> Int {
+  var fitting = 0, too_many = eligible.fish + 1
+  while too_many - fitting > 1 {
+    count = (fitting + too_many) / 2
+    trial = pens.split(eligible, count) else never
+    if trial.taken.totals().grams <= load { fitting = count } else { too_many = count }
+  }
+
+  fitting
+}
