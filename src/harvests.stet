@@ -1,11 +1,14 @@
-// Which of a pen's fish go on the boat.
+// Which of a pen's fish go on the boat, and what sizes they're sold in.
 
 pub module
 
 must not panic
 
-import ./pens { Pen, Split }
-import ./units { Load, Weight }
+import ./pens { Bin, Histogram, Pen, Split, Totals }
+import ./units { Load, Weight, Yield }
+
+// In gutted grams.
+const size_width = 1000
 
 // Takes the largest catch that fits in `load` from the fish that weigh `cut` or more (R7). Returns
 // none if there are no such fish, or the catch of one doesn't fit.
@@ -27,4 +30,21 @@ fn largest_catch(eligible: Pen, load: Load) -> Int {
   }
 
   fitting
+}
+
+// Sorts fish into sale sizes by their gutted weight (R8). The gutted fish aren't a Pen, since they
+// may weigh 0 g.
+internal fn sale_sizes(caught: Pen, yield: Yield) -> Histogram {
+  var bins = List<Bin>(), total_grams = 0
+  for class in caught.classes {
+    weight = (class.weight * yield + 500) / 1000
+    low = weight / size_width * size_width
+    if bins.last()?.low != low { bins.push(Bin { low, fish: 0, grams: 0 }) }
+    edit bin = bins[bins.size - 1]
+    bin.fish += class.count
+    bin.grams += weight * class.count
+    total_grams += weight * class.count
+  }
+
+  Histogram { bins, total: Totals { fish: caught.fish, grams: total_grams } }
 }

@@ -15,3 +15,6 @@ pub type Gain = Int where 1 <= it <= 500_000_000_000
 
 // The most live grams that a boat takes.
 pub type Load = Int where 1 <= it <= 500_000_000_000
+
+// Gutted weight, in thousandths of live weight.
+pub type Yield = Int where 1 <= it <= 1000
