@@ -1,6 +1,7 @@
 // The driver's language: one line of text in, and its answer out.
 
 import ./farms { Farm }
+import ./harvests { Harvest }
 import ./pens { Histogram, Totals }
 import ./refusals { Refusal }
 
@@ -13,6 +14,8 @@ table Operation | name_count: Size | number_count: Size {
   grade         | 2                | 1
   merge         | 2                | 0
   show          | 1                | 1
+  harvest       | 1                | 3
+  plan          | 1                | 3
 }
 
 type Command { operation: Operation, names: List<Str>, numbers: List<Int> }
@@ -21,7 +24,7 @@ type Command { operation: Operation, names: List<Str>, numbers: List<Int> }
 const separators = ascii_set(" \t")
 
 // An operation's name, the most fields that any takes, and one more to show that there are extra.
-const words_needed = 5
+const words_needed = 6
 
 // Runs the operation on a line, which comes without its ending, and returns the lines to print.
 // A blank line has none.
@@ -40,7 +43,9 @@ pub fn run(edit farm: Farm, line: [u8]) -> Text fails Refusal {
     :die => ok_line(farm.die(names[0], numbers[0]))
     :grade => ok_line(farm.grade(names[0], names[1], numbers[0]))
     :merge => ok_line(farm.merge(names[0], names[1]))
-    :show => histogram_lines(farm.show(names[0], numbers[0]))
+    :show => histogram_lines(farm.show(names[0], numbers[0]), "total")
+    :harvest => harvest_lines(farm.harvest(names[0], numbers[0], numbers[1], numbers[2]))
+    :plan => harvest_lines(farm.plan(names[0], numbers[0], numbers[1], numbers[2]))
   }
 }
 
@@ -80,9 +85,13 @@ fn is_numeral(field: Str) -> Bool { field.bytes.all(c => c.is_digit()) }
 
 fn ok_line(totals: Totals) -> Text { "ok {totals.fish} {totals.grams}\n" }
 
-fn histogram_lines(histogram: Histogram) -> Text {
+fn histogram_lines(histogram: Histogram, total_word: Str) -> Text {
   var lines = ""
   for bin in histogram.bins { lines.add("{bin.low} {bin.fish} {bin.grams}\n") }
-  lines.add("total {histogram.total.fish} {histogram.total.grams}\n")
+  lines.add("{total_word} {histogram.total.fish} {histogram.total.grams}\n")
   lines
+}
+
+fn harvest_lines(harvest: Harvest) -> Text {
+  histogram_lines(harvest.gutted, "gutted") + ok_line(harvest.live)
 }

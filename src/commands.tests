@@ -12,6 +12,8 @@ test "each operation gets its fields in order" {
   expect run(edit farm, "die b 1") == "ok 1 101\n"
   expect run(edit farm, "merge a b") == "ok 1 100\n"
   expect run(edit farm, "show b 1") == "100 2 200\n101 1 101\ntotal 3 301\n"
+  expect run(edit farm, "plan b 300 101 500") == "0 1 51\ngutted 1 51\nok 1 101\n"
+  expect run(edit farm, "harvest b 300 101 500") == "0 1 51\ngutted 1 51\nok 1 101\n"
 }
 
 test "only spaces and tabs separate fields" {
@@ -52,6 +54,7 @@ test "a byte that isn't UTF-8 spoils just its own field" {
 test "each operation refuses a field too few, and any too many" {
   lines = [
     "stock a 1 1", "grow a 1", "move a b 1", "die a 1", "grade a b 1", "merge a b", "show a 1",
+    "harvest a 1 1 1", "plan a 1 1 1",
   ]
   for line in lines {
     expect run_alone(line[..line.size - 1]) fails :missing

@@ -7,9 +7,10 @@ pub module
 
 must not panic
 
+import ./harvests { Harvest }
 import ./pens { Class, Histogram, Pen, Totals, count_at, fish_in, grams_in }
 import ./refusals { Refusal }
-import ./units { Count, Gain, Weight }
+import ./units { Count, Gain, Load, Weight, Yield }
 
 const max_name_size = 32
 const name_chars = ascii_set_where(c => c is 'a'..='z' | 'A'..='Z' | '0'..='9' | '-' | '_')
@@ -20,8 +21,8 @@ pub type Farm { pub readonly pens: Map<Text, Pen> }
     if fails { identical(self, old self) }
   }
 
-  // P4. A farm starts empty, and only three methods change its totals. Each claims by how much.
-  claim every pub method except [stock, grow, die] { @totals_differ_by(old self, 0, 0) }
+  // P4. A farm starts empty, and only four methods change its totals. Each claims by how much.
+  claim every pub method except [stock, grow, die, harvest] { @totals_differ_by(old self, 0, 0) }
 
 pub spec fn Farm.fish(self) -> Int { @pens.values().sum(pen => fish_in(pen.classes)) }
 
@@ -225,6 +226,39 @@ pub fn Farm.merge(edit self, source: Str, destination: Str) -> Totals fails Refu
   if not (is_name(source) and is_name(destination)) { fail :malformed }
 
   @transfer(source, destination, @source_pen(source, destination), Pen())
+}
+
+// Removes a boatload of at most `load` live grams, from the fish that weigh `cut` grams or more,
+// and returns what was removed. `yield` is gutted weight in thousandths of live weight.
+pub fn Farm.harvest(edit self, name: Str, load: Int, cut: Int, yield: Int) -> Harvest
+    fails Refusal {
+  claim if succeeds {
+    @totals_differ_by(old self, -result.live.fish, -result.live.grams)
+  }
+
+  (answer, remaining) = @work_out_harvest(name, load, cut, yield)
+
+  @pens[name] = remaining
+  answer
+}
+
+// Gives the answer or the refusal that `harvest` would.
+pub fn Farm.plan(self, name: Str, load: Int, cut: Int, yield: Int) -> Harvest fails Refusal {
+  @work_out_harvest(name, load, cut, yield).0
+}
+
+// Returns a harvest's answer, and the pen that it would leave.
+fn Farm.work_out_harvest(self, name: Str, load: Int, cut: Int, yield: Int) -> (Harvest, Pen)
+    fails Refusal {
+  if not is_name(name) { fail :malformed }
+  most_grams = Load.of(load) else fail :range
+  least_weight = Weight.of(cut) else fail :range
+  thousandths = Yield.of(yield) else fail :range
+  pen = @pens.get(name) else fail :no_pen
+  parts = harvests.boatload(pen, most_grams, least_weight) else fail :too_few
+
+  gutted = harvests.sale_sizes(parts.taken, thousandths)
+  (Harvest { gutted, live: parts.taken.totals() }, take parts.remaining)
 }
 
 fn Farm.source_pen(self, source: Str, destination: Str) -> read Pen fails Refusal {

@@ -93,3 +93,41 @@ test "a transfer gets the first refusal that applies, and then changes nothing" 
   expect farm.merge("a", "full") fails :limit
   expect farm == before
 }
+
+test "a plan is the harvest's answer, and only the harvest removes the fish" {
+  var farm = Farm()
+  _ = farm.stock("a", 3, 4000)
+  before = farm
+  planned = farm.plan("a", 12_000, 4000, 840)
+  expect farm == before
+  expect planned.live == Totals { fish: 3, grams: 12_000 }
+  expect planned.gutted.total == Totals { fish: 3, grams: 10_080 }
+  expect farm.harvest("a", 12_000, 4000, 840) == planned
+  expect farm.show("a", 1).total == Totals { fish: 0, grams: 0 }
+}
+
+test "a harvest or a plan gets the first refusal that applies, and then changes nothing" {
+  var farm = Farm()
+  _ = farm.stock("a", 1, 100)
+  before = farm
+
+  outside = each(Int.min_value(), -1, 0, Int.max_value())
+  cases: List<(Str, Int, Int, Int, Refusal)> = [
+    ("", 0, 0, 0, :malformed),
+    ("x", outside, 1, 1, :range),
+    ("x", 1, outside, 1, :range),
+    ("x", 1, 1, outside, :range),
+    ("x", 500_000_000_001, 1, 1, :range),
+    ("x", 1, 50_001, 1, :range),
+    ("x", 1, 1, 1001, :range),
+    ("x", 500_000_000_000, 50_000, 1000, :no_pen),
+    ("a", 99, 1, 1, :too_few),
+    ("a", 100, 101, 1, :too_few),
+  ]
+  for (name, load, cut, yield, due) in cases {
+    expect farm.plan(name, load, cut, yield) fails due
+    expect farm.harvest(name, load, cut, yield) fails due
+  }
+
+  expect farm == before
+}

@@ -10,6 +10,9 @@ import ./units { Load, Weight, Yield }
 // In gutted grams.
 const size_width = 1000
 
+// `gutted` has the sale sizes and their sum, in gutted grams. `live` is what leaves the pen.
+pub data Harvest { gutted: Histogram, live: Totals }
+
 // Takes the largest catch that fits in `load` from the fish that weigh `cut` or more (R7). Returns
 // none if there are no such fish, or the catch of one doesn't fit.
 internal fn boatload(pen: Pen, load: Load, cut: Weight) -> Split? {

@@ -218,3 +218,51 @@ test "example: no input" with scenarios {
   stdout = ""
   expect_run(input, CommandResult { stdout })
 }
+
+test "example: plans and a harvest, at loads on either side of a catch's weight" with scenarios {
+  input = """
+    stock a 4 2000
+    stock a 5 4000
+    stock a 3 5000
+    stock a 2 6000
+    plan a 27999 4000 840
+    plan a 28000 4000 840
+    plan a 22999 4000 840
+    harvest a 23000 4000 840
+    show a 1000
+
+    """
+  stdout = """
+    ok 4 8000
+    ok 5 20000
+    ok 3 15000
+    ok 2 12000
+    3000 3 10080
+    4000 1 4200
+    5000 1 5040
+    gutted 5 19320
+    ok 5 23000
+    3000 3 10080
+    4000 2 8400
+    5000 1 5040
+    gutted 6 23520
+    ok 6 28000
+    3000 2 6720
+    4000 1 4200
+    5000 1 5040
+    gutted 4 15960
+    ok 4 19000
+    3000 3 10080
+    4000 1 4200
+    5000 1 5040
+    gutted 5 19320
+    ok 5 23000
+    2000 4 8000
+    4000 2 8000
+    5000 2 10000
+    6000 1 6000
+    total 9 32000
+
+    """
+  expect_run(input, CommandResult { stdout })
+}

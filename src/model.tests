@@ -4,6 +4,7 @@
 import random
 import ./commands
 import ./farms { Farm }
+import ./harvests { Harvest }
 import ./pens { Bin, Histogram, Totals }
 import ./refusals { Refusal }
 
@@ -17,8 +18,10 @@ type Step =
   | grade(Name, Name, Int)
   | merge(Name, Name)
   | show(Name, Int)
+  | harvest(Name, Int, Int, Int)
+  | plan(Name, Int, Int, Int)
 
-type Answer = ok(Totals) | shown(Histogram) | refused(Refusal)
+type Answer = ok(Totals) | shown(Histogram) | sold(Harvest) | refused(Refusal)
 
 fn apply(edit farm: Farm, step: Step) -> Answer fails Refusal {
   match step {
@@ -29,6 +32,8 @@ fn apply(edit farm: Farm, step: Step) -> Answer fails Refusal {
     :grade(p, q, cut) => :ok(farm.grade(p.name, q.name, cut))
     :merge(p, q) => :ok(farm.merge(p.name, q.name))
     :show(p, width) => :shown(farm.show(p.name, width))
+    :harvest(p, load, cut, yield) => :sold(farm.harvest(p.name, load, cut, yield))
+    :plan(p, load, cut, yield) => :sold(farm.plan(p.name, load, cut, yield))
   }
 }
 
@@ -74,6 +79,33 @@ fn grown(pen: Pairs, gain: Int) -> Pairs fails Refusal {
   }
 
   tidy(pairs)
+}
+
+fn binned(pen: Pairs, width: Int) -> Histogram {
+  lows = Set.of(pen.map(pair => pair.0 - pair.0 % width)).keys().sorted()
+  bins = lows.map(low => {
+    inside = totals_of(pen.filter(pair => low <= pair.0 < low + width))
+    Bin { low, fish: inside.fish, grams: inside.grams }
+  })
+
+  Histogram { bins, total: totals_of(pen) }
+}
+
+// R7. This counts down, so it doesn't assume that a larger catch is heavier. Rounding moves each of
+// R3's running totals by at most half a fish, so a catch is never lighter than as many average fish
+// by more than the range of the weights. That gives a count to start from.
+fn largest_catch(eligible: Pairs, load: Int) -> Pairs fails Refusal {
+  if eligible.is_empty() or totals_of(sample(eligible, 1)).grams > load { fail :too_few }
+  all = totals_of(eligible)
+  weight_range = eligible[eligible.size - 1].0 - eligible[0].0
+  var count = min(all.fish, (load + weight_range) * all.fish / all.grams)
+  while totals_of(sample(eligible, count)).grams > load { count -= 1 }
+  tidy(sample(eligible, count))
+}
+
+// R8.
+fn gutted(fish: Pairs, yield: Int) -> Pairs {
+  fish.map(((weight, count)) => (weight * yield / 1000 + Int(weight * yield % 1000 >= 500), count))
 }
 
 fn check_range(number: Int, largest: Int) fails Refusal {
@@ -125,14 +157,19 @@ fn apply_without_limits(edit model: Model, step: Step) -> Answer fails Refusal {
     :merge(p, q) => shift(edit model, p, q, find_pen(model, p, q))
     :show(p, width) => {
       check_range(width, 50_000)
-      pen = find_pen(model, p)
-      lows = Set.of(pen.map(pair => pair.0 - pair.0 % width)).keys().sorted()
-      bins = lows.map(low => {
-        inside = totals_of(pen.filter(pair => low <= pair.0 < low + width))
-        Bin { low, fish: inside.fish, grams: inside.grams }
-      })
-
-      :shown(Histogram { bins, total: totals_of(pen) })
+      :shown(binned(find_pen(model, p), width))
+    }
+    :harvest(p, load, cut, yield) => {
+      check_range(load, 500_000_000_000)
+      check_range(cut, 50_000)
+      check_range(yield, 1000)
+      fish = largest_catch(find_pen(model, p).filter(pair => pair.0 >= cut), load)
+      _ = shift(edit model, p, none, fish)
+      :sold(Harvest { gutted: binned(gutted(fish, yield), 1000), live: totals_of(fish) })
+    }
+    :plan(p, load, cut, yield) => {
+      var unused = copy model
+      apply_without_limits(edit unused, :harvest(p, load, cut, yield))
     }
   }
 }
@@ -172,6 +209,8 @@ fn check_steps(steps: [Step]) -> List<Answer> {
       (:stock(_, count, weight), _) => (fish, grams) = (fish + count, grams + count * weight)
       (:grow(_, gain), _) => grams += gain
       (:die(_, count), :ok(dead)) => (fish, grams) = (fish - count, grams - dead.grams)
+      (:harvest(_, _, _, _), :sold(sale)) =>
+        (fish, grams) = (fish - sale.live.fish, grams - sale.live.grams)
       else => {}
     }
 
@@ -193,13 +232,15 @@ fn draw_number(edit rng: random.Rng, max_digits: Int) -> Int {
 fn draw_step(edit rng: random.Rng) -> Step {
   p = Name.all[rng.below(4)]
   q = Name.all[rng.below(4)]
-  match rng.below(8) {
+  match rng.below(10) {
     0 | 1 => :stock(p, draw_number(edit rng, 7), draw_number(edit rng, 5))
     2 => :grow(p, draw_number(edit rng, 12))
     3 => :move(p, q, draw_number(edit rng, 7))
     4 => :die(p, draw_number(edit rng, 7))
     5 => :grade(p, q, draw_number(edit rng, 5))
     6 => :merge(p, q)
+    7 => :harvest(p, draw_number(edit rng, 12), draw_number(edit rng, 5), rng.below(1002))
+    8 => :plan(p, draw_number(edit rng, 12), draw_number(edit rng, 5), rng.below(1002))
     else => :show(p, draw_number(edit rng, 5))
   }
 }
@@ -216,6 +257,7 @@ test "long runs match the model and the books, and meet every refusal of a well-
     expect answers.has(:refused(refusal))
   }
 
+  expect answers.count(answer => answer is :sold(_)) > 100
   expect answers.count(answer => answer is :refused(_)) < answers.size / 2
 }
 
@@ -228,7 +270,13 @@ fn line_of(step: Step) -> Text {
     :grade(p, q, cut) => "grade {p.name} {q.name} {cut}"
     :merge(p, q) => "merge {p.name} {q.name}"
     :show(p, width) => "show {p.name} {width}"
+    :harvest(p, load, cut, yield) => "harvest {p.name} {load} {cut} {yield}"
+    :plan(p, load, cut, yield) => "plan {p.name} {load} {cut} {yield}"
   }
+}
+
+fn lines_of(bins: [Bin]) -> Text {
+  bins.map(bin => "{bin.low} {bin.fish} {bin.grams}\n").join("")
 }
 
 // The proofs stop at the farm's methods, so this covers the text on either side of them.
@@ -240,10 +288,9 @@ test "lines of text get the model's answers" (seed: u16) {
     answer = apply_to_model(edit model, step) catch refusal { Answer.refused(refusal) }
     expect printed == match answer {
       :ok(totals) => "ok {totals.fish} {totals.grams}\n"
-      :shown(Histogram { bins, total }) => bins
-          .map(bin => "{bin.low} {bin.fish} {bin.grams}\n")
-          .join("")
-        + "total {total.fish} {total.grams}\n"
+      :shown(Histogram { bins, total }) => "{lines_of(bins)}total {total.fish} {total.grams}\n"
+      :sold(Harvest { gutted: sizes, live }) => lines_of(sizes.bins)
+        + "gutted {sizes.total.fish} {sizes.total.grams}\nok {live.fish} {live.grams}\n"
       :refused(refusal) => "{refusal.word}"
     }
   }
