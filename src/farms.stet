@@ -8,6 +8,7 @@ pub module
 must not panic
 
 import ./harvests { Harvest }
+import ./ledgers { Books, Ledgers }
 import ./pens { Class, Histogram, Pen, Totals, count_at, fish_in, grams_in }
 import ./refusals { Refusal }
 import ./units { Count, Gain, Load, Weight, Yield }
@@ -15,7 +16,7 @@ import ./units { Count, Gain, Load, Weight, Yield }
 const max_name_size = 32
 const name_chars = ascii_set_where(c => c is 'a'..='z' | 'A'..='Z' | '0'..='9' | '-' | '_')
 
-pub type Farm { pub readonly pens: Map<Text, Pen> }
+pub type Farm { pub readonly pens: Map<Text, Pen>, ledgers: Ledgers }
   // P5.
   claim every pub method {
     if fails { identical(self, old self) }
@@ -89,7 +90,7 @@ pub fn is_name(name: Str) -> Bool {
 pub fn Farm.new() -> Farm {
   claim result.pens.is_empty()
 
-  Farm { pens: Map() }
+  Farm { pens: Map(), ledgers: Ledgers() }
 }
 
 // Adds `count` fish of `weight` grams each, and returns what was added.
@@ -118,7 +119,9 @@ pub fn Farm.stock(edit self, name: Str, count: Int, weight: Int) -> Totals fails
 
   // A new pen has room for any Count, so a refusal never leaves one behind.
   if not @pens.get_or_insert(name, Pen()).stock(fish, grams_each) { fail :limit }
-  Totals { fish, grams: fish * grams_each }
+  added = Totals { fish, grams: fish * grams_each }
+  @ledgers.record(name, :stocked, added)
+  added
 }
 
 // Adds `gain` grams to a pen's biomass, and returns the pen's new totals.
@@ -145,6 +148,7 @@ pub fn Farm.grow(edit self, name: Str, gain: Int) -> Totals fails Refusal {
   if pen.fish == 0 { fail :too_few }
 
   pen = pens.grow(pen, grams) else fail :limit
+  @ledgers.record(name, :gained, Totals { fish: 0, grams })
   pen.totals()
 }
 
@@ -165,7 +169,9 @@ pub fn Farm.die(edit self, name: Str, count: Int) -> Totals fails Refusal {
   parts = pens.split(pen, fish) else fail :too_few
 
   pen = take parts.remaining
-  parts.taken.totals()
+  dead = parts.taken.totals()
+  @ledgers.record(name, :dead, dead)
+  dead
 }
 
 // Returns a pen's histogram, in bins that are `width` grams wide.
@@ -239,6 +245,7 @@ pub fn Farm.harvest(edit self, name: Str, load: Int, cut: Int, yield: Int) -> Ha
   (answer, remaining) = @work_out_harvest(name, load, cut, yield)
 
   @pens[name] = remaining
+  @ledgers.record(name, :harvested, answer.live)
   answer
 }
 
@@ -246,6 +253,17 @@ pub fn Farm.harvest(edit self, name: Str, load: Int, cut: Int, yield: Int) -> Ha
 pub fn Farm.plan(self, name: Str, load: Int, cut: Int, yield: Int) -> Harvest fails Refusal {
   @work_out_harvest(name, load, cut, yield).0
 }
+
+// Returns what has happened to a pen since it was created.
+pub fn Farm.books(self, name: Str) -> Books fails Refusal {
+  if not is_name(name) { fail :malformed }
+  if not @pens.has(name) { fail :no_pen }
+
+  @ledgers.of_pen(name)
+}
+
+// Returns the sum of every pen's books.
+pub fn Farm.all_books(self) -> Books { @ledgers.of_farm() }
 
 // Returns a harvest's answer, and the pen that it would leave.
 fn Farm.work_out_harvest(self, name: Str, load: Int, cut: Int, yield: Int) -> (Harvest, Pen)
@@ -291,5 +309,8 @@ fn Farm.transfer(
 
   @pens[destination] = joined
   @pens[source] = remaining
-  moved.totals()
+  totals = moved.totals()
+  @ledgers.record(source, :sent, totals)
+  @ledgers.record(destination, :received, totals)
+  totals
 }

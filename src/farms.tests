@@ -131,3 +131,19 @@ test "a harvest or a plan gets the first refusal that applies, and then changes 
 
   expect farm == before
 }
+
+test "a pen's books outlast its fish, and a refusal or a plan isn't booked" {
+  var farm = Farm()
+  _ = farm.stock("a", 2, 100)
+  _ = farm.harvest("a", 200, 1, 500)
+  _ = farm.stock("a", 1, 300)
+  _ = farm.plan("a", 300, 1, 500)
+  expect farm.die("a", 2) fails :too_few
+
+  Books { stocked, harvested, dead, total, .. } = farm.books("a")
+  expect [stocked, harvested, dead, total].map(sum => "{sum.fish} {sum.grams}")
+    == ["3 500", "2 200", "0 0", "1 300"]
+  expect farm.all_books() == farm.books("a")
+  expect farm.books("") fails :malformed
+  expect farm.books("b") fails :no_pen
+}
