@@ -2,24 +2,27 @@
 
 import ./farms { Farm }
 import ./harvests { Harvest }
+import ./ledgers { Books }
 import ./pens { Histogram, Totals }
 import ./refusals { Refusal }
 
-// An operation's fields are this many names, and then this many numbers.
-table Operation | name_count: Size | number_count: Size {
-  stock         | 1                | 2
-  grow          | 1                | 1
-  move          | 2                | 1
-  die           | 1                | 1
-  grade         | 2                | 1
-  merge         | 2                | 0
-  show          | 1                | 1
-  harvest       | 1                | 3
-  plan          | 1                | 3
+// An operation's fields are its names, and then its numbers.
+table Operation | min_names: Size | max_names: Size | number_count: Size {
+  stock         | 1               | 1               | 2
+  grow          | 1               | 1               | 1
+  move          | 2               | 2               | 1
+  die           | 1               | 1               | 1
+  grade         | 2               | 2               | 1
+  merge         | 2               | 2               | 0
+  show          | 1               | 1               | 1
+  harvest       | 1               | 1               | 3
+  plan          | 1               | 1               | 3
+  books         | 0               | 1               | 0
 }
 
 type Command { operation: Operation, names: List<Str>, numbers: List<Int> }
-  where names.size == operation.name_count and numbers.size == operation.number_count
+  where operation.min_names <= names.size <= operation.max_names,
+    numbers.size == operation.number_count
 
 const separators = ascii_set(" \t")
 
@@ -46,6 +49,7 @@ pub fn run(edit farm: Farm, line: [u8]) -> Text fails Refusal {
     :show => histogram_lines(farm.show(names[0], numbers[0]), "total")
     :harvest => harvest_lines(farm.harvest(names[0], numbers[0], numbers[1], numbers[2]))
     :plan => harvest_lines(farm.plan(names[0], numbers[0], numbers[1], numbers[2]))
+    :books => books_lines(if names.is_empty() { farm.all_books() } else { farm.books(names[0]) })
   }
 }
 
@@ -55,13 +59,13 @@ fn parse(line: Str) -> Command? fails Refusal {
   operation = Operation.from_name(try words.first()) else fail :unknown_op
 
   fields = words[1..]
-  field_count = operation.name_count + operation.number_count
-  if fields.size < field_count { fail :missing }
-  if fields.size > field_count { fail :malformed }
+  name_count = fields.size - operation.number_count
+  if name_count < operation.min_names { fail :missing }
+  if name_count > operation.max_names { fail :malformed }
 
   // The farm checks names too, but a bad one has to be found before a number that overflows.
-  names = fields[..operation.name_count]
-  numerals = fields[operation.name_count..]
+  names = fields[..name_count]
+  numerals = fields[name_count..]
   if not (names.all(farms.is_name) and numerals.all(is_numeral)) { fail :malformed }
 
   // Digits that don't fit in an Int are outside every range. The farm checks the others.
@@ -94,4 +98,17 @@ fn histogram_lines(histogram: Histogram, total_word: Str) -> Text {
 
 fn harvest_lines(harvest: Harvest) -> Text {
   histogram_lines(harvest.gutted, "gutted") + ok_line(harvest.live)
+}
+
+fn books_lines(books: Books) -> Text {
+  """
+    stocked {books.stocked.fish} {books.stocked.grams}
+    gained {books.gained.fish} {books.gained.grams}
+    in {books.received.fish} {books.received.grams}
+    out {books.sent.fish} {books.sent.grams}
+    dead {books.dead.fish} {books.dead.grams}
+    harvested {books.harvested.fish} {books.harvested.grams}
+    total {books.total.fish} {books.total.grams}
+
+    """
 }

@@ -266,3 +266,296 @@ test "example: plans and a harvest, at loads on either side of a catch's weight"
     """
   expect_run(input, CommandResult { stdout })
 }
+
+test "example: gutted weights round halves up, and may be 0" with scenarios {
+  input = """
+    stock a 3 1998
+    stock a 3 1999
+    stock a 1 2001
+    stock b 2 1
+    harvest a 500000000000 1 500
+    show a 1
+    harvest b 2 1 499
+    books b
+
+    """
+  stdout = """
+    ok 3 5994
+    ok 3 5997
+    ok 1 2001
+    ok 2 2
+    0 3 2997
+    1000 4 4001
+    gutted 7 6998
+    ok 7 13992
+    total 0 0
+    0 2 0
+    gutted 2 0
+    ok 2 2
+    stocked 2 2
+    gained 0 0
+    in 0 0
+    out 0 0
+    dead 0 0
+    harvested 2 2
+    total 0 0
+
+    """
+  expect_run(input, CommandResult { stdout })
+}
+
+test "example: no eligible fish, or a catch of one that's too heavy" with scenarios {
+  input = """
+    stock a 1 1000
+    stock a 1 3000
+    stock a 1 5000
+    harvest a 9000 5001 1000
+    harvest a 2999 1 1000
+    plan a 2999 1 1000
+    harvest a 3000 1 1000
+    harvest a 9000 5000 1000
+    die a 1
+    plan a 9000 1 1000
+    books a
+
+    """
+  stdout = """
+    ok 1 1000
+    ok 1 3000
+    ok 1 5000
+    error too-few
+    error too-few
+    error too-few
+    3000 1 3000
+    gutted 1 3000
+    ok 1 3000
+    5000 1 5000
+    gutted 1 5000
+    ok 1 5000
+    ok 1 1000
+    error too-few
+    stocked 3 9000
+    gained 0 0
+    in 0 0
+    out 0 0
+    dead 1 1000
+    harvested 2 8000
+    total 0 0
+
+    """
+  stderr = """
+    line 4: too-few
+    line 5: too-few
+    line 6: too-few
+    line 10: too-few
+
+    """
+  expect_run(input, CommandResult { exit_code: 1, stdout, stderr })
+}
+
+test "example: each pen's books, and the farm's" with scenarios {
+  input = """
+    stock a 6 1000
+    stock a 4 2000
+    grow a 14000
+    die a 1
+    grade a b 4000
+    move a c 2
+    merge c b
+    plan b 9000 3000 900
+    harvest b 9000 3000 900
+    books a
+    books b
+    books c
+    books
+
+    """
+  stdout = """
+    ok 6 6000
+    ok 4 8000
+    ok 10 28000
+    ok 1 2000
+    ok 4 16000
+    ok 2 4000
+    ok 2 4000
+    3000 2 7200
+    gutted 2 7200
+    ok 2 8000
+    3000 2 7200
+    gutted 2 7200
+    ok 2 8000
+    stocked 10 14000
+    gained 0 14000
+    in 0 0
+    out 6 20000
+    dead 1 2000
+    harvested 0 0
+    total 3 6000
+    stocked 0 0
+    gained 0 0
+    in 6 20000
+    out 0 0
+    dead 0 0
+    harvested 2 8000
+    total 4 12000
+    stocked 0 0
+    gained 0 0
+    in 2 4000
+    out 2 4000
+    dead 0 0
+    harvested 0 0
+    total 0 0
+    stocked 10 14000
+    gained 0 14000
+    in 8 24000
+    out 8 24000
+    dead 1 2000
+    harvested 2 8000
+    total 7 18000
+
+    """
+  expect_run(input, CommandResult { stdout })
+}
+
+test "example: the new operations' refusals" with scenarios {
+  input = """
+    books
+    harvest a 1 1
+    harvest a 1 1 1 1
+    plan a 0 1 84.0
+    harvest a 500000000001 1 1
+    plan a 1 50001 1
+    harvest a 1 1 1001
+    harvest a 1 1 0
+    harvest a 1 1 1
+    plan a 1 1 1
+    books a
+    books a b
+    books a.b
+
+    """
+  stdout = """
+    stocked 0 0
+    gained 0 0
+    in 0 0
+    out 0 0
+    dead 0 0
+    harvested 0 0
+    total 0 0
+    error missing
+    error malformed
+    error malformed
+    error range
+    error range
+    error range
+    error range
+    error no-pen
+    error no-pen
+    error no-pen
+    error malformed
+    error malformed
+
+    """
+  stderr = """
+    line 2: missing
+    line 3: malformed
+    line 4: malformed
+    line 5: range
+    line 6: range
+    line 7: range
+    line 8: range
+    line 9: no-pen
+    line 10: no-pen
+    line 11: no-pen
+    line 12: malformed
+    line 13: malformed
+
+    """
+  expect_run(input, CommandResult { exit_code: 1, stdout, stderr })
+}
+
+test "example: a refusal is never booked" with scenarios {
+  input = """
+    stock a 10000000 100
+    stock b 1 50000
+    merge b a
+    stock a 1 1
+    grow b 1
+    die b 2
+    move b c 2
+    books c
+    grade a c 101
+    books c
+    books
+
+    """
+  stdout = """
+    ok 10000000 1000000000
+    ok 1 50000
+    error limit
+    error limit
+    error limit
+    error too-few
+    error too-few
+    error no-pen
+    ok 0 0
+    stocked 0 0
+    gained 0 0
+    in 0 0
+    out 0 0
+    dead 0 0
+    harvested 0 0
+    total 0 0
+    stocked 10000001 1000050000
+    gained 0 0
+    in 0 0
+    out 0 0
+    dead 0 0
+    harvested 0 0
+    total 10000001 1000050000
+
+    """
+  stderr = """
+    line 3: limit
+    line 4: limit
+    line 5: limit
+    line 6: too-few
+    line 7: too-few
+    line 8: no-pen
+
+    """
+  expect_run(input, CommandResult { exit_code: 1, stdout, stderr })
+}
+
+test "example: harvests of a full pen" with scenarios {
+  input = """
+    stock a 5000000 10000
+    stock a 5000000 50000
+    harvest a 299999999999 1 889
+    stock a 9999999 50000
+    harvest a 500000000000 50000 1000
+    books a
+
+    """
+  stdout = """
+    ok 5000000 50000000000
+    ok 5000000 250000000000
+    8000 5000000 44450000000
+    44000 4999999 222249955550
+    gutted 9999999 266699955550
+    ok 9999999 299999950000
+    ok 9999999 499999950000
+    50000 10000000 500000000000
+    gutted 10000000 500000000000
+    ok 10000000 500000000000
+    stocked 19999999 799999950000
+    gained 0 0
+    in 0 0
+    out 0 0
+    dead 0 0
+    harvested 19999999 799999950000
+    total 0 0
+
+    """
+  expect_run(input, CommandResult { stdout })
+}
