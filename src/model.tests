@@ -5,6 +5,7 @@ import random
 import ./commands
 import ./farms { Farm }
 import ./harvests { Harvest }
+import ./ledgers { Books }
 import ./pens { Bin, Histogram, Totals }
 import ./refusals { Refusal }
 
@@ -20,8 +21,25 @@ type Step =
   | show(Name, Int)
   | harvest(Name, Int, Int, Int)
   | plan(Name, Int, Int, Int)
+  | books(Name?)
 
-type Answer = ok(Totals) | shown(Histogram) | sold(Harvest) | refused(Refusal)
+type Answer =
+  | ok(Totals)
+  | shown(Histogram)
+  | sold(Harvest)
+  | booked(List<Totals>)
+  | refused(Refusal)
+
+const book_words: List<Text> = ["stocked", "gained", "in", "out", "dead", "harvested", "total"]
+
+// The runs here are too short for a sum to outgrow an Int.
+fn totals_in(books: Books) -> List<Totals> {
+  Books { stocked, gained, received, sent, dead, harvested, total } = books
+  [stocked, gained, received, sent, dead, harvested, total].map(sum => Totals {
+    fish: sum.fish.to_int() else panic("too many fish"),
+    grams: sum.grams.to_int() else panic("too many grams"),
+  })
+}
 
 fn apply(edit farm: Farm, step: Step) -> Answer fails Refusal {
   match step {
@@ -34,12 +52,15 @@ fn apply(edit farm: Farm, step: Step) -> Answer fails Refusal {
     :show(p, width) => :shown(farm.show(p.name, width))
     :harvest(p, load, cut, yield) => :sold(farm.harvest(p.name, load, cut, yield))
     :plan(p, load, cut, yield) => :sold(farm.plan(p.name, load, cut, yield))
+    :books(some(p)) => :booked(totals_in(farm.books(p.name)))
+    :books(none) => :booked(totals_in(farm.all_books()))
   }
 }
 
 // The model's pen is a list of (weight, count) pairs.
 type Pairs = List<(Int, Int)>
-type Model = Map<Text, Pairs>
+type Posting { pen: Name, word: Text, amount: Totals }
+type Model { pens: Map<Text, Pairs> = Map(), journal: List<Posting> = [] }
 
 fn tidy(pairs: [(Int, Int)]) -> Pairs {
   var counts = Map<Int, Int>()
@@ -113,21 +134,35 @@ fn check_range(number: Int, largest: Int) fails Refusal {
 }
 
 fn find_pen(model: Model, p: Name, q: Name? = none) -> Pairs fails Refusal {
-  pen = model.get(p.name) else fail :no_pen
+  pen = model.pens.get(p.name) else fail :no_pen
   if q == p { fail :same_pen }
   pen
 }
 
-// Takes the fish out of P, if there is one, and puts them in Q, if there is one.
-fn shift(edit model: Model, p: Name?, q: Name?, take fish: Pairs) -> Answer {
-  for (name, sign) in [(p, -1), (q, 1)] {
-    if name is some(known) {
-      edit pen = model.get_or_insert(known.name, [])
-      pen = tidy(pen + fish.map(pair => (pair.0, sign * pair.1)))
-    }
-  }
-
+// Puts the fish in P or takes them out, as the word that they're booked under says.
+fn shift(edit model: Model, p: Name, word: Str, fish: Pairs) -> Answer {
+  sign = if word == "stocked" or word == "in" { 1 } else { -1 }
+  edit pen = model.pens.get_or_insert(p.name, [])
+  pen = tidy(pen + fish.map(pair => (pair.0, sign * pair.1)))
+  model.journal.push(Posting { pen: p, word, amount: totals_of(fish) })
   :ok(totals_of(fish))
+}
+
+fn transfer(edit model: Model, p: Name, q: Name, take fish: Pairs) -> Answer {
+  _ = shift(edit model, p, "out", fish)
+  shift(edit model, q, "in", fish)
+}
+
+// R9, summed over some pens.
+fn books_of(model: Model, names: [Text]) -> List<Totals> {
+  book_words.map(word => {
+    if word == "total" { return totals_of(names.flat_map(name => model.pens[name])) }
+    postings = model.journal.filter(one => one.word == word and names.has(one.pen.name))
+    Totals {
+      fish: postings.sum(one => one.amount.fish),
+      grams: postings.sum(one => one.amount.grams),
+    }
+  })
 }
 
 fn apply_without_limits(edit model: Model, step: Step) -> Answer fails Refusal {
@@ -135,26 +170,32 @@ fn apply_without_limits(edit model: Model, step: Step) -> Answer fails Refusal {
     :stock(p, count, weight) => {
       check_range(count, 10_000_000)
       check_range(weight, 50_000)
-      shift(edit model, none, p, [(weight, count)])
+      shift(edit model, p, "stocked", [(weight, count)])
     }
     :grow(p, gain) => {
       check_range(gain, 500_000_000_000)
-      model[p.name] = grown(find_pen(model, p), gain)
+      model.pens[p.name] = grown(find_pen(model, p), gain)
+      model.journal.push(Posting {
+        pen: p,
+        word: "gained",
+        amount: Totals { fish: 0, grams: gain },
+      })
+
       :ok(totals_of(find_pen(model, p)))
     }
     :move(p, q, count) => {
       check_range(count, 10_000_000)
-      shift(edit model, p, q, sample(find_pen(model, p, q), count))
+      transfer(edit model, p, q, sample(find_pen(model, p, q), count))
     }
     :die(p, count) => {
       check_range(count, 10_000_000)
-      shift(edit model, p, none, sample(find_pen(model, p), count))
+      shift(edit model, p, "dead", sample(find_pen(model, p), count))
     }
     :grade(p, q, cut) => {
       check_range(cut, 50_000)
-      shift(edit model, p, q, find_pen(model, p, q).filter(pair => pair.0 >= cut))
+      transfer(edit model, p, q, find_pen(model, p, q).filter(pair => pair.0 >= cut))
     }
-    :merge(p, q) => shift(edit model, p, q, find_pen(model, p, q))
+    :merge(p, q) => transfer(edit model, p, q, find_pen(model, p, q))
     :show(p, width) => {
       check_range(width, 50_000)
       :shown(binned(find_pen(model, p), width))
@@ -164,13 +205,18 @@ fn apply_without_limits(edit model: Model, step: Step) -> Answer fails Refusal {
       check_range(cut, 50_000)
       check_range(yield, 1000)
       fish = largest_catch(find_pen(model, p).filter(pair => pair.0 >= cut), load)
-      _ = shift(edit model, p, none, fish)
+      _ = shift(edit model, p, "harvested", fish)
       :sold(Harvest { gutted: binned(gutted(fish, yield), 1000), live: totals_of(fish) })
     }
     :plan(p, load, cut, yield) => {
       var unused = copy model
       apply_without_limits(edit unused, :harvest(p, load, cut, yield))
     }
+    :books(some(p)) => {
+      _ = find_pen(model, p)
+      :booked(books_of(model, [p.name]))
+    }
+    :books(none) => :booked(books_of(model, model.pens.keys()))
   }
 }
 
@@ -178,7 +224,7 @@ fn apply_without_limits(edit model: Model, step: Step) -> Answer fails Refusal {
 fn apply_to_model(edit model: Model, step: Step) -> Answer fails Refusal {
   var trial = copy model
   answer = apply_without_limits(edit trial, step)
-  for _, pen in trial {
+  for _, pen in trial.pens {
     if totals_of(pen).fish > 10_000_000 or pen.any(pair => pair.0 > 50_000) { fail :limit }
   }
 
@@ -186,23 +232,23 @@ fn apply_to_model(edit model: Model, step: Step) -> Answer fails Refusal {
   answer
 }
 
-fn contents(farm: Farm) -> Model {
-  var model: Model = Map()
+fn contents(farm: Farm) -> Map<Text, Pairs> {
+  var pairs = Map<Text, Pairs>()
   for name, pen in farm.pens {
-    model[name] = pen.classes.map(class => (Int(class.weight), Int(class.count)))
+    pairs[name] = pen.classes.map(class => (Int(class.weight), Int(class.count)))
   }
 
-  model
+  pairs
 }
 
 fn check_steps(steps: [Step]) -> List<Answer> {
-  var farm = Farm(), model: Model = Map(), answers = List<Answer>(), fish = 0, grams = 0
+  var farm = Farm(), model = Model {}, answers = List<Answer>(), fish = 0, grams = 0
   for step in steps {
     before = farm
     answer = apply(edit farm, step) catch refusal { Answer.refused(refusal) }
     expected = apply_to_model(edit model, step) catch refusal { Answer.refused(refusal) }
     expect answer == expected
-    expect contents(farm) == model
+    expect contents(farm) == model.pens
 
     match (step, answer) {
       (_, :refused(_)) => expect farm == before  // P5.
@@ -218,6 +264,12 @@ fn check_steps(steps: [Step]) -> List<Answer> {
     answers.push(answer)
   }
 
+  for name, _ in model.pens {
+    expect totals_in(farm.books(name)) == books_of(model, [name])
+  }
+
+  expect totals_in(farm.all_books()) == books_of(model, model.pens.keys())
+
   answers
 }
 
@@ -232,7 +284,7 @@ fn draw_number(edit rng: random.Rng, max_digits: Int) -> Int {
 fn draw_step(edit rng: random.Rng) -> Step {
   p = Name.all[rng.below(4)]
   q = Name.all[rng.below(4)]
-  match rng.below(10) {
+  match rng.below(11) {
     0 | 1 => :stock(p, draw_number(edit rng, 7), draw_number(edit rng, 5))
     2 => :grow(p, draw_number(edit rng, 12))
     3 => :move(p, q, draw_number(edit rng, 7))
@@ -241,6 +293,7 @@ fn draw_step(edit rng: random.Rng) -> Step {
     6 => :merge(p, q)
     7 => :harvest(p, draw_number(edit rng, 12), draw_number(edit rng, 5), rng.below(1002))
     8 => :plan(p, draw_number(edit rng, 12), draw_number(edit rng, 5), rng.below(1002))
+    9 => :books(if p == q { none } else { p })
     else => :show(p, draw_number(edit rng, 5))
   }
 }
@@ -272,6 +325,8 @@ fn line_of(step: Step) -> Text {
     :show(p, width) => "show {p.name} {width}"
     :harvest(p, load, cut, yield) => "harvest {p.name} {load} {cut} {yield}"
     :plan(p, load, cut, yield) => "plan {p.name} {load} {cut} {yield}"
+    :books(some(p)) => "books {p.name}"
+    :books(none) => "books"
   }
 }
 
@@ -281,7 +336,7 @@ fn lines_of(bins: [Bin]) -> Text {
 
 // The proofs stop at the farm's methods, so this covers the text on either side of them.
 test "lines of text get the model's answers" (seed: u16) {
-  var rng = random.new(seed), farm = Farm(), model: Model = Map()
+  var rng = random.new(seed), farm = Farm(), model = Model {}
   for _ in 0..60 {
     step = draw_step(edit rng)
     printed = commands.run(edit farm, line_of(step)) catch refusal { "{refusal.word}" }
@@ -291,6 +346,8 @@ test "lines of text get the model's answers" (seed: u16) {
       :shown(Histogram { bins, total }) => "{lines_of(bins)}total {total.fish} {total.grams}\n"
       :sold(Harvest { gutted: sizes, live }) => lines_of(sizes.bins)
         + "gutted {sizes.total.fish} {sizes.total.grams}\nok {live.fish} {live.grams}\n"
+      :booked(sums) =>
+        List.filled_by(7, i => "{book_words[i]} {sums[i].fish} {sums[i].grams}\n").join("")
       :refused(refusal) => "{refusal.word}"
     }
   }
