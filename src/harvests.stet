@@ -4,7 +4,7 @@ pub module
 
 must not panic
 
-import ./pens { Bin, Histogram, Pen, Split, Totals }
+import ./pens { Bin, Histogram, Pen, Split, Totals, fish_in }
 import ./units { Load, Weight, Yield }
 
 // In gutted grams.
@@ -39,7 +39,12 @@ fn largest_catch(eligible: Pen, load: Load) -> Int {
 // may weigh 0 g.
 internal fn sale_sizes(caught: Pen, yield: Yield) -> Histogram {
   var bins = List<Bin>(), total_grams = 0
-  for class in caught.classes {
+  for at, class in caught.classes {
+    invariant every bin in bins { bin.fish >= 0 and bin.grams >= 0 }
+    invariant bins.sum(bin => bin.fish) == fish_in(caught.classes[..at])
+    invariant bins.sum(bin => bin.grams) == total_grams
+    invariant total_grams <= 50_000 * fish_in(caught.classes[..at])
+
     weight = (class.weight * yield + 500) / 1000
     low = weight / size_width * size_width
     if bins.last()?.low != low { bins.push(Bin { low, fish: 0, grams: 0 }) }

@@ -1,5 +1,5 @@
 #!/bin/sh
-# Runs the largest pen, many pens and long lines through the built program, $PROGRAM.
+# Runs the largest pen, many pens, long lines and huge sums through the built program, $PROGRAM.
 set -eu
 
 # check EXIT_CODE LAST_LINES reads the program's input from standard input.
@@ -11,7 +11,7 @@ check() {
   [ "$code" = "$1" ] || { echo "expected exit $1, but got $code"; exit 1; }
 }
 
-# Every operation, on a full pen that has every weight.
+# The operations, on a full pen that has every weight.
 {
   seq 50000 -1 1 | sed 's/^/stock a 200 /'
   printf '%s\n' 'show a 1' 'stock a 1 1' 'move a b 5000000' 'merge b a' 'grow a 10000000' \
@@ -32,6 +32,24 @@ total 5000000 156253750000
 '
 
 {
+  seq 50000 | sed 's/^/stock a 200 /'
+  printf '%s\n' 'plan a 123456789012 1 19' 'harvest a 123456789012 1 19' 'books a'
+} | check 0 '0 4938172 2345681082
+gutted 4938172 2345681082
+ok 4938172 123456769084
+0 4938172 2345681082
+gutted 4938172 2345681082
+ok 4938172 123456769084
+stocked 10000000 250005000000
+gained 0 0
+in 0 0
+out 0 0
+dead 0 0
+harvested 4938172 123456769084
+total 5061828 126548230916
+'
+
+{
   seq 500000 | sed 's/.*/stock pen& & 2/'
   echo 'merge pen499999 pen1'
 } | check 0 'ok 499999 999998\n'
@@ -43,3 +61,21 @@ ten_million() { head -c 10000000 /dev/zero | tr '\0' "$1"; }
   printf 'stock a '; ten_million 9; echo ' 3'
   printf 'stock '; ten_million a; echo ' 2 3'
 } | check 1 'ok 2 6\nerror range\nerror malformed\n'
+
+# The heaviest pen goes back and forth until the farm's books pass 2^64 grams. The answers come to
+# a gigabyte, so only the last are kept.
+{
+  echo 'stock a 10000000 50000'
+  yes 'merge a b
+merge b a' | head -n 37000000
+  echo 'books'
+} | "$PROGRAM" | tail -n 7 > out
+diff - out <<'EXPECTED'
+stocked 10000000 500000000000
+gained 0 0
+in 370000000000000 18500000000000000000
+out 370000000000000 18500000000000000000
+dead 0 0
+harvested 0 0
+total 10000000 500000000000
+EXPECTED

@@ -11,6 +11,8 @@ stet add "$library" salmon/farms
 
 cat > src/main.stet <<'STET'
 import salmon/farms { Farm }
+import salmon/farms/harvests { Harvest }
+import salmon/farms/ledgers { Books, Sum }
 import salmon/farms/pens { Bin, Class, Histogram, Pen, Sieved, Split, Totals }
 import salmon/farms/refusals { Refusal }
 import salmon/farms/units { Count, Gain, Weight }
@@ -29,6 +31,16 @@ fn print_classes(pen: Pen) {
   Console.print(classes.map(class => "{class.count}x{class.weight}").join(" "))
 }
 
+fn print_harvest(harvest: Harvest) {
+  print_bins(harvest.gutted)
+  print_totals(harvest.live)
+}
+
+fn print_books(books: Books) {
+  sums: List<Sum> = [books.stocked, books.received, books.harvested, books.total]
+  Console.print(sums.map(sum => "{sum.fish}/{sum.grams}").join(" "))
+}
+
 fn use_farm() {
   var farm = Farm()
   print_totals(farm.stock("a", 4, 100))
@@ -38,6 +50,10 @@ fn use_farm() {
   print_totals(farm.die("b", 1))
   print_totals(farm.merge("a", "b"))
   print_bins(farm.show("b", 1))
+  print_harvest(farm.plan("b", 150, 100, 840))
+  print_harvest(farm.harvest("b", 150, 101, 840))
+  print_books(farm.books("b"))
+  print_books(farm.all_books())
   _ = farm.die("a", 1) catch refusal { return print_refusal(refusal) }
 }
 
@@ -69,6 +85,12 @@ ok 1 100
 ok 1 101
 ok 1 100
 100:2 101:1
+0:1
+ok 1 100
+0:1
+ok 1 101
+0/0 4/402 1/101 2/200
+4/400 4/402 1/101 2/200
 error too-few
 1x103 1x104
 1x104 1x207
