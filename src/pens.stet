@@ -110,6 +110,11 @@ pub spec fn taken_at(classes: [Class], count: Int, weight: Int) -> Int {
   share_of(count, count_below(classes, weight), count_at(classes, weight), fish_in(classes))
 }
 
+// What those `count` fish weigh together.
+pub spec fn taken_grams(classes: [Class], count: Int) -> Int {
+  classes.sum(class => class.weight * taken_at(classes, count, class.weight))
+}
+
 // Takes `count` fish from across the classes, in proportion to their counts (R4). Returns none
 // unless `count` is from 1 to the pen's fish.
 pub fn split(pen: Pen, count: Int) -> Split? {
@@ -130,6 +135,10 @@ pub fn split(pen: Pen, count: Int) -> Split? {
     }
   }
 
+  claim if result is some(parts) {
+    grams_in(parts.taken.classes) == taken_grams(pen.classes, count)
+  }
+
   // No weight gives a whole fish more or less than its exact proportion.
   claim if result is some(parts) {
     every weight: Int {
@@ -148,6 +157,8 @@ pub fn split(pen: Pen, count: Int) -> Split? {
     invariant is_ascending(taken) and is_ascending(remaining)
     invariant is_lighter(taken, pen.classes[at..]) and is_lighter(remaining, pen.classes[at..])
     invariant fish_in(taken) == portions[..at].sum()
+    invariant grams_in(taken)
+      == pen.classes[..at].sum(done => done.weight * taken_at(pen.classes, count, done.weight))
     invariant fish_in(taken) + fish_in(remaining) == fish_in(pen.classes[..at])
     invariant grams_in(taken) + grams_in(remaining) == grams_in(pen.classes[..at])
     invariant every weight: Int {
@@ -225,6 +236,11 @@ pub fn combine(a: Pen, b: Pen) -> Pen? {
 
 pub data Sieved { below: Pen, rest: Pen }
 
+// The classes that weigh `cut` or more.
+pub spec fn at_least(classes: [Class], cut: Int) -> [Class] {
+  classes.filter(class => class.weight >= cut)
+}
+
 // Parts the fish that weigh less than `cut` from the rest.
 pub fn sieve(pen: Pen, cut: Int) -> Sieved {
   // P3.
@@ -234,6 +250,7 @@ pub fn sieve(pen: Pen, cut: Int) -> Sieved {
       and count_at(result.rest.classes, weight) == (if weight < cut { 0 } else { count })
   }
 
+  claim result.rest.classes == at_least(pen.classes, cut)
   claim result.below.fish == count_below(pen.classes, cut)
   claim loses_nothing(pen, result.below, result.rest)
   claim terminates
@@ -413,7 +430,7 @@ pub spec fn loses_nothing(whole: Pen, a: Pen, b: Pen) -> Bool {
 }
 
 // A class has all the fish of its weight, and those ahead of it have all the lighter ones.
-proof fn counts_at_class(classes: [Class], at: Int) {
+internal proof fn counts_at_class(classes: [Class], at: Int) {
   require is_ascending(classes), 0 <= at < classes.size
   claim count_at(classes, classes[at].weight) == classes[at].count
   claim count_below(classes, classes[at].weight) == fish_in(classes[..at])
