@@ -238,6 +238,33 @@ pub fn Farm.merge(edit self, source: Str, destination: Str) -> Totals fails Refu
 // and returns what was removed. `yield` is gutted weight in thousandths of live weight.
 pub fn Farm.harvest(edit self, name: Str, load: Int, cut: Int, yield: Int) -> Harvest
     fails Refusal {
+  spec due = refusals.of_harvest(old self, name, load, cut, yield)
+  claim if due is some(refusal) { fails refusal } else { succeeds }
+  claim if succeeds {
+    harvests.is_harvest_of(result, (old self).classes(name), load, cut, yield)
+  }
+
+  claim if succeeds { result == (old self).plan(name, load, cut, yield) }
+  claim if succeeds {
+    @has_gained(old self, name, -result.live.fish, -result.live.grams)
+      and @differs_only_in(old self, [name])
+  }
+
+  claim if succeeds {
+    spec eligible = pens.at_least((old self).classes(name), cut)
+    every weight: Int {
+      @count_at(name, weight)
+        == (old self).count_at(name, weight) - pens.taken_at(eligible, result.live.fish, weight)
+    }
+  }
+
+  // P6: the fish below the cut all stay.
+  claim if succeeds {
+    every weight: Int {
+      weight >= cut or @count_at(name, weight) == (old self).count_at(name, weight)
+    }
+  }
+
   claim if succeeds {
     @totals_differ_by(old self, -result.live.fish, -result.live.grams)
   }
@@ -251,6 +278,12 @@ pub fn Farm.harvest(edit self, name: Str, load: Int, cut: Int, yield: Int) -> Ha
 
 // Gives the answer or the refusal that `harvest` would.
 pub fn Farm.plan(self, name: Str, load: Int, cut: Int, yield: Int) -> Harvest fails Refusal {
+  spec due = refusals.of_harvest(self, name, load, cut, yield)
+  claim if due is some(refusal) { fails refusal } else { succeeds }
+  claim if succeeds {
+    harvests.is_harvest_of(result, @classes(name), load, cut, yield)
+  }
+
   @work_out_harvest(name, load, cut, yield).0
 }
 

@@ -169,6 +169,21 @@ pub spec fn is_sale_of(sale: Histogram, caught: [Class], yield: Yield) -> Bool {
     }
 }
 
+// The answer is the live totals and the sale sizes of the boatload.
+pub spec fn is_harvest_of(
+  answer: Harvest,
+  classes: [Class],
+  load: Int,
+  cut: Int,
+  yield: Yield,
+) -> Bool {
+  answer.live.grams <= load and any caught: Pen {
+    is_boatload_of(caught, classes, load, cut)
+      and pens.is_total_of(answer.live, caught.classes)
+      and is_sale_of(answer.gutted, caught.classes, yield)
+  }
+}
+
 // Sorts fish into sale sizes by their gutted weight (R8). The gutted fish aren't a Pen, since they
 // may weigh 0 g.
 internal fn sale_sizes(caught: Pen, yield: Yield) -> Histogram {

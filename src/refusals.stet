@@ -4,6 +4,7 @@
 pub module
 
 import ./farms { Farm }
+import ./harvests { can_harvest }
 import ./pens { can_gain, count_below, fish_in }
 
 // Why an operation was refused. If several of these apply, the first is the answer. The first two
@@ -54,6 +55,13 @@ pub spec fn of_grade(farm: Farm, source: Str, destination: Str, cut: Int) -> Ref
 pub spec fn of_merge(farm: Farm, source: Str, destination: Str) -> Refusal? {
   of_pair(farm, source, destination, is_in_range: true)
     else of_adding(farm, destination, fish_in(farm.classes(source)))
+}
+
+// A plan is due the same.
+pub spec fn of_harvest(farm: Farm, name: Str, load: Int, cut: Int, yield: Int) -> Refusal? {
+  is_in_range = 1 <= load <= 500_000_000_000 and 1 <= cut <= 50_000 and 1 <= yield <= 1000
+  if of_pen(farm, name, is_in_range) is some(due) { return due }
+  if can_harvest(farm.classes(name), load, cut) { none } else { :too_few }
 }
 
 pub spec fn is_valid_name(name: Str) -> Bool {
