@@ -8,7 +8,7 @@ pub module
 must not panic
 
 import ./harvests { Harvest }
-import ./ledgers { Books, Ledgers }
+import ./ledgers { Account, Books, Ledgers, Measure }
 import ./pens { Class, Histogram, Pen, Totals, count_at, fish_in, grams_in }
 import ./refusals { Refusal }
 import ./units { Count, Gain, Load, Weight, Yield }
@@ -24,6 +24,21 @@ pub type Farm { pub readonly pens: Map<Text, Pen>, ledgers: Ledgers }
 
   // P4. A farm starts empty, and only four methods change its totals. Each claims by how much.
   claim every pub method except [stock, grow, die, harvest] { @totals_differ_by(old self, 0, 0) }
+
+  // Every pen has books, and nothing else does.
+  claim every name: Text { @ledgers.has(name) == @pens.has(name) }
+
+  // P4 and P7.
+  claim @ledgers.farm_balance(:fish) == @pens.values().sum(pen => fish_in(pen.classes))
+  claim @ledgers.farm_balance(:grams) == @pens.values().sum(pen => grams_in(pen.classes))
+  claim every name: Text {
+    if @pens.get(name) is some(pen) {
+      @ledgers.balance(name, :fish) == fish_in(pen.classes)
+        and @ledgers.balance(name, :grams) == grams_in(pen.classes)
+    }
+  }
+
+  claim @ledgers.in_transit(:fish) == 0 and @ledgers.in_transit(:grams) == 0
 
 pub spec fn Farm.fish(self) -> Int { @pens.values().sum(pen => fish_in(pen.classes)) }
 
@@ -67,6 +82,12 @@ pub spec fn Farm.has_transferred(
   @has_gained(before, source, -moved.fish, -moved.grams)
     and @has_gained(before, destination, moved.fish, moved.grams)
     and @differs_only_in(before, [source, destination])
+    and @ledgers.has_booked(
+      before.ledgers,
+      [(source, :sent), (destination, :received)],
+      moved.fish,
+      moved.grams,
+    )
     and every weight: Int {
       @count_at(source, weight) + @count_at(destination, weight)
         == before.count_at(source, weight) + before.count_at(destination, weight)
@@ -112,6 +133,9 @@ pub fn Farm.stock(edit self, name: Str, count: Int, weight: Int) -> Totals fails
   }
 
   claim if succeeds { @totals_differ_by(old self, count, count * weight) }
+  claim if succeeds {
+    @ledgers.has_booked(old @ledgers, [(name, :stocked)], count, count * weight)
+  }
 
   if not is_name(name) { fail :malformed }
   fish = Count.of(count) else fail :range
@@ -141,6 +165,9 @@ pub fn Farm.grow(edit self, name: Str, gain: Int) -> Totals fails Refusal {
   }
 
   claim if succeeds { @totals_differ_by(old self, 0, gain) }
+  claim if succeeds {
+    @ledgers.has_booked(old @ledgers, [(name, :gained)], 0, gain)
+  }
 
   if not is_name(name) { fail :malformed }
   grams = Gain.of(gain) else fail :range
@@ -162,6 +189,9 @@ pub fn Farm.die(edit self, name: Str, count: Int) -> Totals fails Refusal {
   }
 
   claim if succeeds { @totals_differ_by(old self, -count, -result.grams) }
+  claim if succeeds {
+    @ledgers.has_booked(old @ledgers, [(name, :dead)], count, result.grams)
+  }
 
   if not is_name(name) { fail :malformed }
   fish = Count.of(count) else fail :range
@@ -269,9 +299,15 @@ pub fn Farm.harvest(edit self, name: Str, load: Int, cut: Int, yield: Int) -> Ha
     @totals_differ_by(old self, -result.live.fish, -result.live.grams)
   }
 
+  claim if succeeds {
+    @ledgers.has_booked(old @ledgers, [(name, :harvested)], result.live.fish, result.live.grams)
+  }
+
   (answer, remaining) = @work_out_harvest(name, load, cut, yield)
 
   @pens[name] = remaining
+  prove @pens.values().sum(pen => fish_in(pen.classes)) == (old self).fish() - answer.live.fish
+  prove @pens.values().sum(pen => grams_in(pen.classes)) == (old self).grams() - answer.live.grams
   @ledgers.record(name, :harvested, answer.live)
   answer
 }
@@ -289,6 +325,22 @@ pub fn Farm.plan(self, name: Str, load: Int, cut: Int, yield: Int) -> Harvest fa
 
 // Returns what has happened to a pen since it was created.
 pub fn Farm.books(self, name: Str) -> Books fails Refusal {
+  claim if refusals.of_books(self, name) is some(refusal) { fails refusal } else { succeeds }
+  claim if succeeds {
+    every account: Account {
+      every measure: Measure {
+        result.line(account).value(measure) == @ledgers.amount(name, account, measure)
+      }
+    }
+  }
+
+  // P7.
+  claim if succeeds {
+    result.is_balanced()
+      and result.total.fish.value() == fish_in(@classes(name))
+      and result.total.grams.value() == grams_in(@classes(name))
+  }
+
   if not is_name(name) { fail :malformed }
   if not @pens.has(name) { fail :no_pen }
 
@@ -296,11 +348,30 @@ pub fn Farm.books(self, name: Str) -> Books fails Refusal {
 }
 
 // Returns the sum of every pen's books.
-pub fn Farm.all_books(self) -> Books { @ledgers.of_farm() }
+pub fn Farm.all_books(self) -> Books {
+  claim every account: Account {
+    every measure: Measure {
+      result.line(account).value(measure) == @ledgers.over_all_pens(account, measure)
+    }
+  }
+
+  // P4 and P7.
+  claim result.is_balanced()
+  claim result.total.fish.value() == @fish() and result.total.grams.value() == @grams()
+  claim every measure: Measure { result.received.value(measure) == result.sent.value(measure) }
+
+  @ledgers.of_farm()
+}
 
 // Returns a harvest's answer, and the pen that it would leave.
 fn Farm.work_out_harvest(self, name: Str, load: Int, cut: Int, yield: Int) -> (Harvest, Pen)
     fails Refusal {
+  claim if succeeds {
+    @pens.has(name)
+      and fish_in(result.1.classes) == fish_in(@classes(name)) - result.0.live.fish
+      and grams_in(result.1.classes) == grams_in(@classes(name)) - result.0.live.grams
+  }
+
   if not is_name(name) { fail :malformed }
   most_grams = Load.of(load) else fail :range
   least_weight = Weight.of(cut) else fail :range
@@ -340,8 +411,18 @@ fn Farm.transfer(
 
   joined = pens.combine(@pens.get(destination) else Pen(), moved) else fail :limit
 
+  prove fish_in(joined.classes) == fish_in(@classes(destination)) + moved.fish
+  prove grams_in(joined.classes) == grams_in(@classes(destination)) + grams_in(moved.classes)
+  prove fish_in(remaining.classes) == fish_in(@classes(source)) - moved.fish
+  prove grams_in(remaining.classes) == grams_in(@classes(source)) - grams_in(moved.classes)
   @pens[destination] = joined
+  prove @pens.values().sum(pen => fish_in(pen.classes)) == (old self).fish() + moved.fish
+  prove @pens.values().sum(pen => grams_in(pen.classes))
+    == (old self).grams() + grams_in(moved.classes)
+  prove @pens.get(source) == (old @pens).get(source)
   @pens[source] = remaining
+  prove @pens.values().sum(pen => fish_in(pen.classes)) == (old self).fish()
+  prove @pens.values().sum(pen => grams_in(pen.classes)) == (old self).grams()
   totals = moved.totals()
   @ledgers.record(source, :sent, totals)
   @ledgers.record(destination, :received, totals)

@@ -29,10 +29,160 @@ type Ledger { running: [Totals; 6], set_aside: List<(Account, Totals)> }
 
 // The whole farm has a ledger of its own, so reading its books doesn't have to visit every pen.
 pub type Ledgers { by_pen: Map<Text, Ledger>, whole: Ledger }
+  claim is_sum_of(@whole, @by_pen)
+
+spec fn is_sum_of(whole: Ledger, by_pen: Map<Text, Ledger>) -> Bool {
+  opaque
+
+  every account: Account {
+    every measure: Measure {
+      whole.amount(account, measure)
+        == by_pen.values().sum(ledger => ledger.amount(account, measure))
+    }
+  }
+}
+
+// Lets one claim speak of both fish and grams.
+pub type Measure = fish | grams
+
+pub spec fn Measure.pick(self, fish: Int, grams: Int) -> Int {
+  if self is :fish { fish } else { grams }
+}
+
+pub spec fn Sum.value(self, measure: Measure) -> Int { measure.pick(@fish.value(), @grams.value()) }
+
+pub spec fn Books.line(self, account: Account) -> Sum {
+  match account {
+    :stocked => @stocked
+    :gained => @gained
+    :received => @received
+    :sent => @sent
+    :dead => @dead
+    :harvested => @harvested
+  }
+}
+
+// P7.
+pub spec fn Books.is_balanced(self) -> Bool {
+  every measure: Measure {
+    @total.value(measure)
+      == @stocked.value(measure)
+        + @gained.value(measure)
+        + @received.value(measure)
+        - @sent.value(measure)
+        - @dead.value(measure)
+        - @harvested.value(measure)
+  }
+}
+
+spec fn Ledger.amount(self, account: Account, measure: Measure) -> Int {
+  running = @running[Int(account)]
+  measure.pick(running.fish, running.grams) + amount_in(@set_aside, account, measure)
+}
+
+spec fn amount_in(entries: [(Account, Totals)], account: Account, measure: Measure) -> Int {
+  entries.sum(entry => if entry.0 == account {
+    measure.pick(entry.1.fish, entry.1.grams)
+  } else {
+    0
+  })
+}
+
+pub spec fn Ledgers.has(self, name: Str) -> Bool { @by_pen.has(name) }
+
+// All that has been recorded for one pen in one account.
+pub spec fn Ledgers.amount(self, name: Str, account: Account, measure: Measure) -> Int {
+  claim @has(name) or result == 0
+
+  ledger = @by_pen.get(name) else return 0
+  ledger.amount(account, measure)
+}
+
+pub spec fn Ledgers.over_all_pens(self, account: Account, measure: Measure) -> Int {
+  opaque
+
+  @by_pen.values().sum(ledger => ledger.amount(account, measure))
+}
+
+// What came into a pen, less what left it.
+pub spec fn Ledgers.balance(self, name: Str, measure: Measure) -> Int {
+  opaque
+
+  claim @has(name) or result == 0
+
+  @amount(name, :stocked, measure)
+    + @amount(name, :gained, measure)
+    + @amount(name, :received, measure)
+    - @amount(name, :sent, measure)
+    - @amount(name, :dead, measure)
+    - @amount(name, :harvested, measure)
+}
+
+// The same for the farm, leaving out transfers.
+pub spec fn Ledgers.farm_balance(self, measure: Measure) -> Int {
+  opaque
+
+  @whole.amount(:stocked, measure)
+    + @whole.amount(:gained, measure)
+    - @whole.amount(:dead, measure)
+    - @whole.amount(:harvested, measure)
+}
+
+// What pens have sent, less what pens have received.
+pub spec fn Ledgers.in_transit(self, measure: Measure) -> Int {
+  opaque
+
+  @whole.amount(:sent, measure) - @whole.amount(:received, measure)
+}
+
+// Each of `postings` was added to its pen's account, and the books are otherwise as they were.
+pub spec fn Ledgers.has_booked(
+  self,
+  before: Ledgers,
+  postings: [(Str, Account)],
+  fish: Int,
+  grams: Int,
+) -> Bool {
+  opaque
+
+  every name: Text {
+    every account: Account {
+      every measure: Measure {
+        @amount(name, account, measure)
+          == before.amount(name, account, measure)
+            + (if postings.any(posting => posting.0 == name and posting.1 == account) {
+              measure.pick(fish, grams)
+            } else {
+              0
+            })
+      }
+    }
+  }
+}
 
 internal fn Ledgers.new() -> Ledgers { Ledgers { by_pen: Map(), whole: Ledger() } }
 
 internal fn Ledgers.record(edit self, name: Str, account: Account, amount: Totals) {
+  claim every pen: Text { @has(pen) == (pen == name or (old self).has(pen)) }
+  claim @has_booked(old self, [(name, account)], amount.fish, amount.grams)
+
+  spec sign = if account is :stocked | :gained | :received { 1 } else { -1 }
+  spec fish = sign * amount.fish
+  spec grams = sign * amount.grams
+  claim every pen: Text {
+    @balance(pen, :fish) == (old self).balance(pen, :fish) + (if pen == name { fish } else { 0 })
+      and @balance(pen, :grams)
+        == (old self).balance(pen, :grams) + (if pen == name { grams } else { 0 })
+  }
+
+  spec is_transfer = account is :received | :sent
+  claim @farm_balance(:fish)
+    == (old self).farm_balance(:fish) + (if is_transfer { 0 } else { fish })
+  claim @farm_balance(:grams)
+    == (old self).farm_balance(:grams) + (if is_transfer { 0 } else { grams })
+  claim @in_transit(:fish) == (old self).in_transit(:fish) - (if is_transfer { fish } else { 0 })
+  claim @in_transit(:grams) == (old self).in_transit(:grams) - (if is_transfer { grams } else { 0 })
+
   @by_pen.get_or_insert(name, Ledger()).record(account, amount)
   @whole.record(account, amount)
 }
@@ -47,6 +197,14 @@ fn Ledger.new() -> Ledger {
 }
 
 fn Ledger.record(edit self, account: Account, amount: Totals) {
+  claim every other: Account {
+    every measure: Measure {
+      @amount(other, measure)
+        == (old self).amount(other, measure)
+          + (if other == account { measure.pick(amount.fish, amount.grams) } else { 0 })
+    }
+  }
+
   edit running = @running[Int(account)]
   if running.fish.checked_add(amount.fish) is some(fish)
       and running.grams.checked_add(amount.grams) is some(grams) {
@@ -58,6 +216,13 @@ fn Ledger.record(edit self, account: Account, amount: Totals) {
 }
 
 fn Ledger.books(self) -> Books {
+  claim result.is_balanced()
+  claim every account: Account {
+    every measure: Measure {
+      result.line(account).value(measure) == @amount(account, measure)
+    }
+  }
+
   stocked = @sum(:stocked)
   gained = @sum(:gained)
   received = @sum(:received)
@@ -69,8 +234,15 @@ fn Ledger.books(self) -> Books {
 }
 
 fn Ledger.sum(self, account: Account) -> Sum {
+  claim every measure: Measure { result.value(measure) == @amount(account, measure) }
+
   var sum = Sum.of(@running[Int(account)])
-  for (owner, amount) in @set_aside {
+  for at, (owner, amount) in @set_aside {
+    invariant every measure: Measure {
+      sum.value(measure) + amount_in(@set_aside[at..], account, measure)
+        == @amount(account, measure)
+    }
+
     if owner == account { sum = sum.plus(Sum.of(amount)) }
   }
 

@@ -64,6 +64,8 @@ pub spec fn of_harvest(farm: Farm, name: Str, load: Int, cut: Int, yield: Int) -
   if can_harvest(farm.classes(name), load, cut) { none } else { :too_few }
 }
 
+pub spec fn of_books(farm: Farm, name: Str) -> Refusal? { of_pen(farm, name, is_in_range: true) }
+
 pub spec fn is_valid_name(name: Str) -> Bool {
   1 <= name.size <= 32 and every c in name.bytes { c.is_letter() or c.is_digit() or c is '-' | '_' }
 }
