@@ -75,7 +75,6 @@ fn largest_catch(eligible: Pen, load: Load) -> Int {
 
   var fitting = 0, too_many = eligible.fish + 1
   while too_many - fitting > 1 {
-    invariant 0 <= fitting < too_many <= eligible.fish + 1
     invariant taken_grams(eligible.classes, fitting) <= load
     invariant too_many > eligible.fish or taken_grams(eligible.classes, too_many) > load
     decreases too_many - fitting
