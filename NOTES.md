@@ -39,3 +39,5 @@ None.
 - In a library call, a negative number is `range`. In the driver it's `malformed`, for its sign.
 - `pens.grow` gives none both for an empty pen and for a fish that would be too heavy. A farm's
   `grow` tells them apart, as `too-few` and `limit`.
+- Two farms are `==` only if their books match as well as their pens. Once a sum has passed 2^63,
+  farms that reached the same books by different operations may still compare unequal.

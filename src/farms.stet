@@ -40,6 +40,9 @@ pub type Farm { pub readonly pens: Map<Text, Pen>, ledgers: Ledgers }
 
   claim @ledgers.in_transit(:fish) == 0 and @ledgers.in_transit(:grams) == 0
 
+// Other projects can compare farms, though the ledgers are private.
+Farm is Equal
+
 pub spec fn Farm.fish(self) -> Int { @pens.values().sum(pen => fish_in(pen.classes)) }
 
 pub spec fn Farm.grams(self) -> Int { @pens.values().sum(pen => grams_in(pen.classes)) }

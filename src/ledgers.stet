@@ -31,6 +31,9 @@ type Ledger { running: [Totals; 6], set_aside: List<(Account, Totals)> }
 pub type Ledgers { by_pen: Map<Text, Ledger>, whole: Ledger }
   claim is_sum_of(@whole, @by_pen)
 
+Ledger is Equal
+Ledgers is Equal
+
 spec fn is_sum_of(whole: Ledger, by_pen: Map<Text, Ledger>) -> Bool {
   opaque
 

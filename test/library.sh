@@ -50,7 +50,9 @@ fn use_farm() {
   print_totals(farm.die("b", 1))
   print_totals(farm.merge("a", "b"))
   print_bins(farm.show("b", 1))
+  before = farm
   print_harvest(farm.plan("b", 150, 100, 840))
+  Console.print("unchanged {farm == before}")
   print_harvest(farm.harvest("b", 150, 101, 840))
   print_books(farm.books("b"))
   print_books(farm.all_books())
@@ -87,6 +89,7 @@ ok 1 100
 100:2 101:1
 0:1
 ok 1 100
+unchanged true
 0:1
 ok 1 101
 0/0 4/402 1/101 2/200
