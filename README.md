@@ -1,8 +1,8 @@
 # Pen size distribution tracker
 
 A library that tracks the weight distribution of each pen on a salmon farm through stocking, growth,
-grading, transfers and deaths, in whole fish and whole grams. It comes with a driver that reads one
-operation a line. SPEC.md has the operations and their rules.
+grading, transfers, deaths and harvests, in whole fish and whole grams, and keeps each pen's books.
+It comes with a driver that reads one operation a line. SPEC.md has the operations and their rules.
 
 Book small deaths and gains together where you can. Each operation is rounded by itself (R3), so
 many tiny ones all fall on the middle weights. From ten classes of 100 fish, 500 of `die P 1` empty
@@ -18,6 +18,24 @@ the middle four, where one `die P 500` halves each.
     100 3 310
     200 1 207
     total 4 517
+
+This loads a boat that takes 14,000 g with fish of 4,000 g or more, which gut to 84% of their live
+weight. `plan` in place of `harvest` gives the same answer, and leaves the fish in the pen.
+
+    $ printf 'stock a 4 4000\nstock a 2 6000\nharvest a 14000 4000 840\nbooks a\n' | tmp/main
+    ok 4 16000
+    ok 2 12000
+    3000 2 6720
+    5000 1 5040
+    gutted 3 11760
+    ok 3 14000
+    stocked 6 28000
+    gained 0 0
+    in 0 0
+    out 0 0
+    dead 0 0
+    harvested 3 14000
+    total 3 14000
 
 ## The library
 Add it to your Stet project with `stet add DIR/src salmon/farms`, where DIR is this folder. A `Farm`
@@ -35,6 +53,10 @@ test "moving smolt" {
   expect farm.die("south", 401) fails :too_few
 }
 ```
+
+`harvest` and `plan` return a `Harvest`, from `salmon/farms/harvests`. `books(name)` and
+`all_books()` return `Books`, from `salmon/farms/ledgers`, where `in` and `out` are named `received`
+and `sent`, and each number is a `big.Integer`.
 
 `salmon/farms/pens` has `split`, `combine`, `sieve`, `grow` and `histogram`, which work on pens
 without a farm. `Refusal` is in `salmon/farms/refusals`, and the ranged types for numbers are in
@@ -66,9 +88,18 @@ Of a farm's methods, whatever their arguments:
   changed or created.
 - The answer is the fish and grams that were added, transferred or removed. For `grow` it's the
   pen's new totals, and for `show` it's that pen's histogram.
-- The books balance (P4). A farm starts empty. `stock` adds just its fish and grams to the farm's
-  totals, `grow` adds just its gain, `die` removes just what it answers, and no other method changes
-  them.
+- A harvest takes the catch that R7 says. It never overloads the boat, never takes a fish below the
+  cut, and no larger catch of the eligible fish would fit (P6).
+- Its sale sizes ascend, and none is empty. Every harvested fish is in just the size that R8 says,
+  each size has just its own fish and gutted grams, and `gutted` is their sum (P8).
+- `plan` gives the answer or the refusal that `harvest` would, and can't change the farm.
+- A farm starts empty. `stock` adds just its fish and grams to the farm's totals, `grow` adds just
+  its gain, `die` and `harvest` remove just what they answer, and no other method changes them (P4).
+- Each of those four, and each transfer, is booked once, to the pens and lines that R9 says, and no
+  other line of `stocked` to `harvested` changes. `books` gives exactly those sums, however large,
+  and `all_books` gives them summed over all pens.
+- Every pen's books balance, in fish and in grams, and their `total` is what the pen holds. So do
+  the farm's, where in equals out (P7).
 - None can panic or overflow. That each one finishes is only tested.
 
 The proofs stop at those methods. Of the driver, two things are proved: a refused line leaves the
@@ -83,9 +114,10 @@ and uses no network or other programs.
   word is spelled, line numbers and exit codes, and that each line is answered before the driver
   waits for more.
 - By the scripts in test/, on the built driver: unreadable input, unwritable output, a slow reader,
-  a closed pipe, an input file that grows or shrinks, a full pen of 50,000 classes, and lines of
-  10 MB and more.
+  a closed pipe, an input file that grows or shrinks, a full pen of 50,000 classes, lines of 10 MB
+  and more, and books that pass 64 bits.
 - By test/library.sh: that another project can add the library and use all of it.
+- By hand: speed. A `harvest` or `plan` on 10,000,000 fish in 50,000 classes takes about 15 ms.
 
 ## What's checked at run time
 `Pen.stock`, `pens.grow` and `pens.histogram` take their numbers as the ranged types in
