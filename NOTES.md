@@ -1,7 +1,12 @@
 # Notes
 
 ## Open questions
-None.
+- Is it all right that `smolt` sometimes answers and books a few grams under COUNT × WEIGHT? Its
+  ticket asks for COUNT × WEIGHT, since the batch is centered. But R3 rounds halves up, toward the
+  lighter weight on both sides of the center, so `smolt a 2 100 1` adds fish of 99 g and 100 g.
+  Calling that 200 g would break rules 4, 9 and 13 below, so it's answered and booked as 199 g
+  (R10). This never happens with an even SPREAD, and the whole batch is at most SPREAD grams short.
+  To always get COUNT × WEIGHT, a batch would need a rounding rule of its own in place of R3.
 
 ## Rules that must always hold
 1. Moving or losing some of a pen's fish takes exactly as many as I asked for, and never a fish
@@ -25,6 +30,8 @@ None.
     is its total. Over the farm, in equals out (P7). The sums are exact, however large (R9).
 14. The sale sizes list every harvested fish exactly once (P8).
 15. A plan gives just the answer or refusal that the harvest would, and changes nothing.
+16. A batch of smolt adds exactly COUNT fish, none of them more than SPREAD grams from WEIGHT (P9).
+17. The fish that were already in the pen keep their weights when a batch is added (P10).
 
 ## Other rules
 - Bytes outside ASCII are ordinary characters that fit no field, so the line is `unknown-op` or
