@@ -18,3 +18,6 @@ pub type Load = Int where 1 <= it <= 500_000_000_000
 
 // Gutted weight, in thousandths of live weight.
 pub type Yield = Int where 1 <= it <= 1000
+
+// The most grams by which a fish in a batch differs from the batch's middle weight.
+pub type Spread = Int where 1 <= it < max_weight
