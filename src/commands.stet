@@ -9,6 +9,7 @@ import ./refusals { Refusal }
 // An operation's fields are its names, and then its numbers.
 table Operation | min_names: Size | max_names: Size | number_count: Size {
   stock         | 1               | 1               | 2
+  smolt         | 1               | 1               | 3
   grow          | 1               | 1               | 1
   move          | 2               | 2               | 1
   die           | 1               | 1               | 1
@@ -41,6 +42,7 @@ pub fn run(edit farm: Farm, line: [u8]) -> Text fails Refusal {
 
   match operation {
     :stock => ok_line(farm.stock(names[0], numbers[0], numbers[1]))
+    :smolt => ok_line(farm.smolt(names[0], numbers[0], numbers[1], numbers[2]))
     :grow => ok_line(farm.grow(names[0], numbers[0]))
     :move => ok_line(farm.move(names[0], names[1], numbers[0]))
     :die => ok_line(farm.die(names[0], numbers[0]))

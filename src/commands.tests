@@ -54,7 +54,7 @@ test "a byte that isn't UTF-8 spoils just its own field" {
 test "each operation refuses a field too few, and any too many" {
   lines = [
     "stock a 1 1", "grow a 1", "move a b 1", "die a 1", "grade a b 1", "merge a b", "show a 1",
-    "harvest a 1 1 1", "plan a 1 1 1",
+    "harvest a 1 1 1", "plan a 1 1 1", "smolt a 1 2 1",
   ]
   for line in lines {
     expect run_alone(line[..line.size - 1]) fails :missing

@@ -7,11 +7,12 @@ pub module
 
 must not panic
 
+import ./batches
 import ./harvests { Harvest }
 import ./ledgers { Account, Books, Ledgers, Measure }
 import ./pens { Class, Histogram, Pen, Totals, count_at, fish_in, grams_in }
 import ./refusals { Refusal }
-import ./units { Count, Gain, Load, Weight, Yield }
+import ./units { Count, Gain, Load, Spread, Weight, Yield }
 
 const max_name_size = 32
 const name_chars = ascii_set_where(c => c is 'a'..='z' | 'A'..='Z' | '0'..='9' | '-' | '_')
@@ -22,8 +23,10 @@ pub type Farm { pub readonly pens: Map<Text, Pen>, ledgers: Ledgers }
     if fails { identical(self, old self) }
   }
 
-  // P4. A farm starts empty, and only four methods change its totals. Each claims by how much.
-  claim every pub method except [stock, grow, die, harvest] { @totals_differ_by(old self, 0, 0) }
+  // P4. A farm starts empty, and only five methods change its totals. Each claims by how much.
+  claim every pub method except [stock, smolt, grow, die, harvest] {
+    @totals_differ_by(old self, 0, 0)
+  }
 
   // Every pen has books, and nothing else does.
   claim every name: Text { @ledgers.has(name) == @pens.has(name) }
@@ -147,6 +150,23 @@ pub fn Farm.stock(edit self, name: Str, count: Int, weight: Int) -> Totals fails
   // A new pen has room for any Count, so a refusal never leaves one behind.
   if not @pens.get_or_insert(name, Pen()).stock(fish, grams_each) { fail :limit }
   added = Totals { fish, grams: fish * grams_each }
+  @ledgers.record(name, :stocked, added)
+  added
+}
+
+// Adds `count` fish within `spread` grams of `weight`, most of them near it, and returns what was
+// added. With an odd spread, rounding can leave that a few grams under `count * weight` (R10).
+pub fn Farm.smolt(edit self, name: Str, count: Int, weight: Int, spread: Int) -> Totals
+    fails Refusal {
+  if not is_name(name) { fail :malformed }
+  fish = Count.of(count) else fail :range
+  middle = Weight.of(weight) else fail :range
+  grams_each_way = Spread.of(spread) else fail :range
+  batch = batches.batch(fish, middle, grams_each_way) else fail :range
+  joined = pens.combine(@pens.get(name) else Pen(), batch) else fail :limit
+
+  @pens[name] = joined
+  added = batch.totals()
   @ledgers.record(name, :stocked, added)
   added
 }

@@ -147,3 +147,34 @@ test "a pen's books outlast its fish, and a refusal or a plan isn't booked" {
   expect farm.books("") fails :malformed
   expect farm.books("b") fails :no_pen
 }
+
+test "a batch that rounding leaves light is answered and booked as what it weighs" {
+  var farm = Farm()
+  expect farm.smolt("a", 2, 100, 1) == Totals { fish: 2, grams: 199 }
+  expect farm.show("a", 1).total == Totals { fish: 2, grams: 199 }
+  expect farm.die("a", 2) == Totals { fish: 2, grams: 199 }
+
+  Books { stocked, total, .. } = farm.books("a")
+  expect [stocked, total].map(sum => "{sum.fish} {sum.grams}") == ["2 199", "0 0"]
+  expect farm.smolt("b", 150_000, 100, 39) == Totals { fish: 150_000, grams: 14_999_990 }
+}
+
+test "a batch gets the first refusal that applies, and then changes nothing" {
+  var farm = Farm()
+  _ = farm.stock("full", 10_000_000, 100)
+  before = farm
+
+  expect farm.smolt("", 0, 0, 0) fails :malformed
+  outside = each(Int.min_value(), -1, 0, Int.max_value())
+  for name in ["new", "full"] {
+    expect farm.smolt(name, outside, 100, 1) fails :range
+    expect farm.smolt(name, 1, outside, 1) fails :range
+    expect farm.smolt(name, 1, 100, outside) fails :range
+    expect farm.smolt(name, 10_000_001, 100, 1) fails :range
+    expect farm.smolt(name, 1, 25_000, 25_000) fails :range
+    expect farm.smolt(name, 1, 25_002, 24_999) fails :range
+  }
+
+  expect farm.smolt("full", 1, 100, 1) fails :limit
+  expect farm == before
+}

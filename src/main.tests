@@ -559,3 +559,263 @@ test "example: harvests of a full pen" with scenarios {
     """
   expect_run(input, CommandResult { stdout })
 }
+
+test "example: a batch is stocked and booked" with scenarios {
+  input = """
+    smolt a 9 100 2
+    show a 1
+    books a
+
+    """
+  stdout = """
+    ok 9 900
+    98 1 98
+    99 2 198
+    100 3 300
+    101 2 202
+    102 1 102
+    total 9 900
+    stocked 9 900
+    gained 0 0
+    in 0 0
+    out 0 0
+    dead 0 0
+    harvested 0 0
+    total 9 900
+
+    """
+  expect_run(input, CommandResult { stdout })
+}
+
+test "example: batches with fewer fish than sizes" with scenarios {
+  input = """
+    smolt a 5 100 2
+    show a 1
+    smolt b 1 250 40
+    show b 1
+    smolt c 2 10 4
+    show c 1
+
+    """
+  stdout = """
+    ok 5 500
+    98 1 98
+    99 1 99
+    100 1 100
+    101 1 101
+    102 1 102
+    total 5 500
+    ok 1 250
+    250 1 250
+    total 1 250
+    ok 2 20
+    9 1 9
+    11 1 11
+    total 2 20
+
+    """
+  expect_run(input, CommandResult { stdout })
+}
+
+test "example: a batch joins the fish in its pen" with scenarios {
+  input = """
+    stock a 5 100
+    stock a 2 300
+    smolt a 8 101 1
+    show a 1
+    smolt a 4 100 1
+    show a 1
+    books
+
+    """
+  stdout = """
+    ok 5 500
+    ok 2 600
+    ok 8 808
+    100 7 700
+    101 4 404
+    102 2 204
+    300 2 600
+    total 15 1908
+    ok 4 400
+    99 1 99
+    100 9 900
+    101 5 505
+    102 2 204
+    300 2 600
+    total 19 2308
+    stocked 19 2308
+    gained 0 0
+    in 0 0
+    out 0 0
+    dead 0 0
+    harvested 0 0
+    total 19 2308
+
+    """
+  expect_run(input, CommandResult { stdout })
+}
+
+test "example: a batch grows and is harvested in two sale sizes" with scenarios {
+  input = """
+    smolt a 150000 100 36
+    show a 10
+    grow a 735000000
+    harvest a 200000000 5000 840
+    books a
+
+    """
+  stdout = """
+    ok 150000 15000000
+    60 2301 154933
+    70 12600 947738
+    80 23558 1999691
+    90 34514 3270614
+    100 35610 3712206
+    110 24653 2813729
+    120 13696 1696112
+    130 3068 404977
+    total 150000 15000000
+    ok 150000 750000000
+    4000 27941 127081584
+    5000 7773 40916988
+    gutted 35714 167998572
+    ok 35714 199998300
+    stocked 150000 15000000
+    gained 0 735000000
+    in 0 0
+    out 0 0
+    dead 0 0
+    harvested 35714 199998300
+    total 114286 550001700
+
+    """
+  expect_run(input, CommandResult { stdout })
+}
+
+test "example: the ends of a batch's range" with scenarios {
+  input = """
+    smolt a 4 2 1
+    smolt b 4 49999 1
+    show a 1
+    show b 1
+    smolt c 1 2 2
+    smolt c 1 49999 2
+    smolt c 4 100 0
+    smolt c 0 100 1
+    smolt c 10000001 100 1
+    smolt c 4 100 99999999999999999999
+    show c 1
+
+    """
+  stdout = """
+    ok 4 8
+    ok 4 199996
+    1 1 1
+    2 2 4
+    3 1 3
+    total 4 8
+    49998 1 49998
+    49999 2 99998
+    50000 1 50000
+    total 4 199996
+    error range
+    error range
+    error range
+    error range
+    error range
+    error range
+    error no-pen
+
+    """
+  stderr = """
+    line 5: range
+    line 6: range
+    line 7: range
+    line 8: range
+    line 9: range
+    line 10: range
+    line 11: no-pen
+
+    """
+  expect_run(input, CommandResult { exit_code: 1, stdout, stderr })
+}
+
+test "example: a batch's refusals come in order" with scenarios {
+  input = """
+    smolt a 9 100
+    smolt a 9 100 2 1
+    smolt a.b 9 100 0
+    smolt a 0 100 -2
+    stock a 9 100 2
+    stock a 9999992 500
+    smolt a 9 100 2
+    smolt a 9 100 100
+    smolt a 8 100 1
+    show a 1
+    books a
+
+    """
+  stdout = """
+    error missing
+    error malformed
+    error malformed
+    error malformed
+    error malformed
+    ok 9999992 4999996000
+    error limit
+    error range
+    ok 8 800
+    99 2 198
+    100 4 400
+    101 2 202
+    500 9999992 4999996000
+    total 10000000 4999996800
+    stocked 10000000 4999996800
+    gained 0 0
+    in 0 0
+    out 0 0
+    dead 0 0
+    harvested 0 0
+    total 10000000 4999996800
+
+    """
+  stderr = """
+    line 1: missing
+    line 2: malformed
+    line 3: malformed
+    line 4: malformed
+    line 5: malformed
+    line 7: limit
+    line 8: range
+
+    """
+  expect_run(input, CommandResult { exit_code: 1, stdout, stderr })
+}
+
+test "example: a full pen from one wide batch" with scenarios {
+  input = """
+    smolt a 10000000 25001 24998
+    show a 10000
+    books
+
+    """
+  stdout = """
+    ok 10000000 250010000000
+    0 799664 5331359853
+    10000 2399792 37329120040
+    20000 3600128 90002000128
+    30000 2400272 82674880024
+    40000 800144 34672639955
+    total 10000000 250010000000
+    stocked 10000000 250010000000
+    gained 0 0
+    in 0 0
+    out 0 0
+    dead 0 0
+    harvested 0 0
+    total 10000000 250010000000
+
+    """
+  expect_run(input, CommandResult { stdout })
+}
