@@ -13,6 +13,7 @@ type Name = a | b | c | d
 
 type Step =
   | stock(Name, Int, Int)
+  | smolt(Name, Int, Int, Int)
   | grow(Name, Int)
   | move(Name, Name, Int)
   | die(Name, Int)
@@ -44,6 +45,7 @@ fn totals_in(books: Books) -> List<Totals> {
 fn apply(edit farm: Farm, step: Step) -> Answer fails Refusal {
   match step {
     :stock(p, count, weight) => :ok(farm.stock(p.name, count, weight))
+    :smolt(p, count, weight, spread) => :ok(farm.smolt(p.name, count, weight, spread))
     :grow(p, gain) => :ok(farm.grow(p.name, gain))
     :move(p, q, count) => :ok(farm.move(p.name, q.name, count))
     :die(p, count) => :ok(farm.die(p.name, count))
@@ -87,6 +89,13 @@ fn sample(pen: Pairs, count: Int) -> Pairs fails Refusal {
   if count > totals_of(pen).fish { fail :too_few }
   counts = pen.map(pair => pair.1)
   List.filled_by(pen.size, i => (pen[i].0, share(count, counts, i)))
+}
+
+// R10.
+fn spread_out(count: Int, weight: Int, spread: Int) -> Pairs {
+  rising = List.filled_by(spread, i => i + 1)
+  sizes = rising + [spread + 1] + rising.reversed()
+  List.filled_by(sizes.size, i => (weight - spread + i, share(count, sizes, i)))
 }
 
 fn grown(pen: Pairs, gain: Int) -> Pairs fails Refusal {
@@ -172,6 +181,12 @@ fn apply_without_limits(edit model: Model, step: Step) -> Answer fails Refusal {
       check_range(weight, 50_000)
       shift(edit model, p, "stocked", [(weight, count)])
     }
+    :smolt(p, count, weight, spread) => {
+      check_range(count, 10_000_000)
+      check_range(weight, 50_000)
+      check_range(spread, min(weight - 1, 50_000 - weight))
+      shift(edit model, p, "stocked", spread_out(count, weight, spread))
+    }
     :grow(p, gain) => {
       check_range(gain, 500_000_000_000)
       model.pens[p.name] = grown(find_pen(model, p), gain)
@@ -253,6 +268,7 @@ fn check_steps(steps: [Step]) -> List<Answer> {
     match (step, answer) {
       (_, :refused(_)) => expect farm == before  // P5.
       (:stock(_, count, weight), _) => (fish, grams) = (fish + count, grams + count * weight)
+      (:smolt(_, count, _, _), :ok(added)) => (fish, grams) = (fish + count, grams + added.grams)
       (:grow(_, gain), _) => grams += gain
       (:die(_, count), :ok(dead)) => (fish, grams) = (fish - count, grams - dead.grams)
       (:harvest(_, _, _, _), :sold(sale)) =>
@@ -275,6 +291,15 @@ fn check_steps(steps: [Step]) -> List<Answer> {
 
 test "any steps match the model and the books" (steps: List<Step>) { _ = check_steps(steps) }
 
+// Random counts seldom land on a half. R3's rounding repeats once the count passes the sizes' sum.
+test "narrow batches match the model and the books, however they're rounded" {
+  for spread in 1..=8 {
+    for count in 1..=(spread + 1).pow(2) {
+      _ = check_steps([:stock(:a, 3, 99), :smolt(:a, count, 100, spread)])
+    }
+  }
+}
+
 // A number of up to `max_digits` digits, which is as likely to be short as long.
 fn draw_number(edit rng: random.Rng, max_digits: Int) -> Int {
   digits = 1 + rng.below(max_digits)
@@ -284,7 +309,7 @@ fn draw_number(edit rng: random.Rng, max_digits: Int) -> Int {
 fn draw_step(edit rng: random.Rng) -> Step {
   p = Name.all[rng.below(4)]
   q = Name.all[rng.below(4)]
-  match rng.below(11) {
+  match rng.below(12) {
     0 | 1 => :stock(p, draw_number(edit rng, 7), draw_number(edit rng, 5))
     2 => :grow(p, draw_number(edit rng, 12))
     3 => :move(p, q, draw_number(edit rng, 7))
@@ -294,6 +319,7 @@ fn draw_step(edit rng: random.Rng) -> Step {
     7 => :harvest(p, draw_number(edit rng, 12), draw_number(edit rng, 5), rng.below(1002))
     8 => :plan(p, draw_number(edit rng, 12), draw_number(edit rng, 5), rng.below(1002))
     9 => :books(if p == q { none } else { p })
+    10 => :smolt(p, draw_number(edit rng, 7), draw_number(edit rng, 5), draw_number(edit rng, 2))
     else => :show(p, draw_number(edit rng, 5))
   }
 }
@@ -317,6 +343,7 @@ test "long runs match the model and the books, and meet every refusal of a well-
 fn line_of(step: Step) -> Text {
   match step {
     :stock(p, count, weight) => "stock {p.name} {count} {weight}"
+    :smolt(p, count, weight, spread) => "smolt {p.name} {count} {weight} {spread}"
     :grow(p, gain) => "grow {p.name} {gain}"
     :move(p, q, count) => "move {p.name} {q.name} {count}"
     :die(p, count) => "die {p.name} {count}"

@@ -49,6 +49,19 @@ harvested 4938172 123456769084
 total 5061828 126548230916
 '
 
+# The widest batches fill a pen that has every weight, and a new one.
+{
+  seq 50000 | sed 's/^/stock a 1 /'
+  printf '%s\n' 'smolt a 9950001 25000 24999' 'smolt a 9950000 25000 24999' 'show a 50000' \
+    'smolt b 10000000 25001 24999'
+} | check 1 'error limit
+ok 9950000 248749999996
+0 9999999 249999974996
+50000 1 50000
+total 10000000 250000024996
+ok 10000000 250010000000
+'
+
 {
   seq 500000 | sed 's/.*/stock pen& & 2/'
   echo 'merge pen499999 pen1'

@@ -56,6 +56,7 @@ fn use_farm() {
   print_harvest(farm.harvest("b", 150, 101, 840))
   print_books(farm.books("b"))
   print_books(farm.all_books())
+  print_totals(farm.smolt("c", 9, 100, 2))
   _ = farm.die("a", 1) catch refusal { return print_refusal(refusal) }
 }
 
@@ -94,6 +95,7 @@ unchanged true
 ok 1 101
 0/0 4/402 1/101 2/200
 4/400 4/402 1/101 2/200
+ok 9 900
 error too-few
 1x103 1x104
 1x104 1x207
