@@ -158,6 +158,35 @@ pub fn Farm.stock(edit self, name: Str, count: Int, weight: Int) -> Totals fails
 // added. With an odd spread, rounding can leave that a few grams under `count * weight` (R10).
 pub fn Farm.smolt(edit self, name: Str, count: Int, weight: Int, spread: Int) -> Totals
     fails Refusal {
+  spec due = refusals.of_smolt(old self, name, count, weight, spread)
+  claim if due is some(refusal) { fails refusal } else { succeeds }
+  claim if succeeds {
+    result.fish == count
+      and batches.is_centered(result.grams, count, weight, spread)
+      and @has_gained(old self, name, result.fish, result.grams)
+      and @differs_only_in(old self, [name])
+  }
+
+  claim if succeeds {
+    every other: Int {
+      @count_at(name, other)
+        == (old self).count_at(name, other) + batches.batch_at(count, weight, spread, other)
+    }
+  }
+
+  // P9 and P10: no weight loses a fish, and only those within the spread gain any.
+  claim if succeeds {
+    every other: Int {
+      spec gained = @count_at(name, other) - (old self).count_at(name, other)
+      gained == 0 or (gained > 0 and weight - spread <= other <= weight + spread)
+    }
+  }
+
+  claim if succeeds { @totals_differ_by(old self, count, result.grams) }
+  claim if succeeds {
+    @ledgers.has_booked(old @ledgers, [(name, :stocked)], count, result.grams)
+  }
+
   if not is_name(name) { fail :malformed }
   fish = Count.of(count) else fail :range
   middle = Weight.of(weight) else fail :range
@@ -165,6 +194,8 @@ pub fn Farm.smolt(edit self, name: Str, count: Int, weight: Int, spread: Int) ->
   batch = batches.batch(fish, middle, grams_each_way) else fail :range
   joined = pens.combine(@pens.get(name) else Pen(), batch) else fail :limit
 
+  prove joined.fish == fish_in(@classes(name)) + count
+  prove due is none
   @pens[name] = joined
   added = batch.totals()
   @ledgers.record(name, :stocked, added)

@@ -26,6 +26,12 @@ pub spec fn of_stock(farm: Farm, name: Str, count: Int, weight: Int) -> Refusal?
   of_adding(farm, name, count)
 }
 
+pub spec fn of_smolt(farm: Farm, name: Str, count: Int, weight: Int, spread: Int) -> Refusal? {
+  if not is_valid_name(name) { return :malformed }
+  if spread < 1 or weight - spread < 1 or weight + spread > 50_000 { return :range }
+  of_stock(farm, name, count, weight)
+}
+
 pub spec fn of_grow(farm: Farm, name: Str, gain: Int) -> Refusal? {
   if of_pen(farm, name, 1 <= gain <= 500_000_000_000) is some(due) { return due }
   if farm.classes(name).is_empty() { return :too_few }

@@ -29,6 +29,16 @@ pub spec fn is_fair(share: Int, amount: Int, size: Int, whole: Int) -> Bool {
   (share - 1) * whole < amount * size < (share + 1) * whole
 }
 
+// A part and the rest round to the whole amount between them, or to one more if both are halves,
+// which takes an even `whole`.
+pub proof fn both_sides_add_up(amount: Int, part: Int, whole: Int) {
+  spec both = running_total(amount, part, whole) + running_total(amount, whole - part, whole)
+
+  require amount >= 0, 0 <= part <= whole, whole > 0
+
+  claim both == amount or (both == amount + 1 and whole % 2 == 0)
+}
+
 // Returns each size's share of `amount`. It's the running total that is rounded, and not each
 // share, so rounding errors don't add up.
 pub fn apportion(amount: Int, sizes: [Int]) -> List<Int> {
