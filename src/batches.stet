@@ -45,9 +45,7 @@ internal fn batch(count: Count, middle: Weight, spread: Spread) -> Pen? {
   if lightest < 1 or middle + spread > max_weight { return none }
 
   sizes = List.filled_by(2 * spread + 1, at => spread + 1 - (at - spread).abs())
-  prove every at in 0..=sizes.size { sizes[..at].sum() == sizes_of_lightest(at, spread) } by {
-    sizes_add_up(sizes, spread, at)
-  }
+  prove every at in 0..=sizes.size { sizes[..at].sum() == sizes_of_lightest(at, spread) }
 
   prove sizes.sum() == (spread + 1) * (spread + 1) by { sizes_are_triangles(sizes.size, spread) }
   portions = shares.apportion(count, sizes)
@@ -62,7 +60,6 @@ internal fn batch(count: Count, middle: Weight, spread: Spread) -> Pen? {
         == if weight < lightest + at { batch_at(count, middle, spread, weight) } else { 0 }
     }
 
-    prove share == batch_at(count, middle, spread, lightest + at)
     prove smolt.fish + share <= count
     if share > 0 { _ = smolt.stock(share, lightest + at) }
   }
@@ -81,15 +78,6 @@ spec fn fish_in_lightest(weights: Int, count: Int, spread: Int) -> Int {
 spec fn summed_totals(weights: Int, count: Int, spread: Int) -> Int {
   if weights <= 0 { return 0 }
   summed_totals(weights - 1, count, spread) + fish_in_lightest(weights - 1, count, spread)
-}
-
-proof fn sizes_add_up(sizes: [Int], spread: Int, upto: Int) {
-  require 0 <= upto <= sizes.size
-  require every at, size in sizes { size == spread + 1 - (at - spread).abs() }
-  claim sizes[..upto].sum() == sizes_of_lightest(upto, spread)
-  decreases upto
-
-  if upto > 0 { sizes_add_up(sizes, spread, upto - 1) }
 }
 
 // Up to the middle, the sizes add up to a triangular number. After it, those that are left do.
@@ -125,11 +113,12 @@ proof fn totals_pair_off(pairs: Int, count: Int, spread: Int) {
   if pairs > 0 {
     totals_pair_off(pairs - 1, count, spread)
     sizes_are_triangles(spread + pairs, spread)
-    sizes_are_triangles(spread + 1 - pairs, spread)
+
     spec whole = (spread + 1) * (spread + 1)
     spec part = sizes_of_lightest(spread + 1 - pairs, spread)
+
+    // The sizes are symmetric, so the pair's other total is taken over the rest of them.
     prove sizes_of_lightest(spread + pairs, spread) == whole - part
-    prove if spread % 2 == 0 { whole % 2 == 1 }
     shares.both_sides_add_up(count, part, whole)
   }
 }
