@@ -19,6 +19,22 @@ the middle four, where one `die P 500` halves each.
     200 1 207
     total 4 517
 
+`smolt` stocks a whole delivery in one line. Give it the count, the mean weight, and a SPREAD of
+about 2.4 times the standard deviation on the delivery note. For a mean of 100 g and a standard
+deviation of 15 g, that's 36, which gives fish of 64 to 136 g, most of them near 100 g.
+
+    $ printf 'smolt a 150000 100 36\nshow a 25\n' | tmp/main
+    ok 150000 15000000
+    50 7232 511062
+    75 65741 5861914
+    100 68481 7527436
+    125 8546 1099588
+    total 150000 15000000
+
+A batch is answered and booked as what its fish weigh. With an even SPREAD that's always
+COUNT × WEIGHT. With an odd one, rounding can leave the whole batch up to SPREAD grams lighter, so
+`smolt a 2 100 1` adds fish of 99 g and 100 g, and answers `ok 2 199`.
+
 This loads a boat that takes 14,000 g with fish of 4,000 g or more, which gut to 84% of their live
 weight. `plan` in place of `harvest` gives the same answer, and leaves the fish in the pen.
 
@@ -88,14 +104,18 @@ Of a farm's methods, whatever their arguments:
   changed or created.
 - The answer is the fish and grams that were added, transferred or removed. For `grow` it's the
   pen's new totals, and for `show` it's that pen's histogram.
+- `smolt` adds exactly COUNT fish, at the weights that R10 says, and none more than SPREAD grams
+  from WEIGHT (P9). No weight in the pen loses a fish (P10). The batch weighs COUNT × WEIGHT if
+  SPREAD is even, and otherwise from 0 to SPREAD grams less.
 - A harvest takes the catch that R7 says. It never overloads the boat, never takes a fish below the
   cut, and no larger catch of the eligible fish would fit (P6).
 - Its sale sizes ascend, and none is empty. Every harvested fish is in just the size that R8 says,
   each size has just its own fish and gutted grams, and `gutted` is their sum (P8).
 - `plan` gives the answer or the refusal that `harvest` would, and can't change the farm.
-- A farm starts empty. `stock` adds just its fish and grams to the farm's totals, `grow` adds just
-  its gain, `die` and `harvest` remove just what they answer, and no other method changes them (P4).
-- Each of those four, and each transfer, is booked once, to the pens and lines that R9 says, and no
+- A farm starts empty. `stock` and `smolt` add just their fish and grams to the farm's totals,
+  `grow` adds just its gain, `die` and `harvest` remove just what they answer, and no other method
+  changes them (P4).
+- Each of those five, and each transfer, is booked once, to the pens and lines that R9 says, and no
   other line of `stocked` to `harvested` changes. `books` gives exactly those sums, however large,
   and `all_books` gives them summed over all pens.
 - Every pen's books balance, in fish and in grams, and their `total` is what the pen holds. So do
@@ -114,10 +134,12 @@ and uses no network or other programs.
   word is spelled, line numbers and exit codes, and that each line is answered before the driver
   waits for more.
 - By the scripts in test/, on the built driver: unreadable input, unwritable output, a slow reader,
-  a closed pipe, an input file that grows or shrinks, a full pen of 50,000 classes, lines of 10 MB
-  and more, and books that pass 64 bits.
+  a closed pipe, an input file that grows or shrinks, a full pen of 50,000 classes, the widest
+  batch, lines of 10 MB and more, and books that pass 64 bits.
+- By one example: that a SPREAD of 2.4 standard deviations gives about that standard deviation.
 - By test/library.sh: that another project can add the library and use all of it.
-- By hand: speed. A `harvest` or `plan` on 10,000,000 fish in 50,000 classes takes about 15 ms.
+- By hand: speed. A `harvest` or `plan` on 10,000,000 fish in 50,000 classes takes about 15 ms, and
+  the widest `smolt` about 2 ms.
 
 ## What's checked at run time
 `Pen.stock`, `pens.grow` and `pens.histogram` take their numbers as the ranged types in
