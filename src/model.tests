@@ -74,36 +74,38 @@ fn totals_of(pairs: [(Int, Int)]) -> Totals {
   Totals { fish: pairs.sum(pair => pair.1), grams: pairs.sum(pair => pair.0 * pair.1) }
 }
 
-// T(i) in R3.
-fn running_total(amount: Int, sizes: [Int], i: Int) -> Int {
-  product = i128(amount) * sizes[..i].sum()
-  whole = i128(sizes.sum())
+// T(i) in R3, where the first i sizes add up to `part`.
+fn running_total(amount: Int, part: Int, whole: Int) -> Int {
+  product = i128(amount) * part
   Int(product / whole) + Int(2 * (product % whole) >= whole)
 }
 
-fn share(amount: Int, sizes: [Int], i: Int) -> Int {
-  running_total(amount, sizes, i + 1) - running_total(amount, sizes, i)
+fn shares_of(amount: Int, sizes: [Int]) -> List<Int> {
+  var parts: List<Int> = [0]
+  for i, size in sizes { parts.push(parts[i] + size) }
+  totals = parts.map(part => running_total(amount, part, parts[sizes.size]))
+  List.filled_by(sizes.size, i => totals[i + 1] - totals[i])
 }
 
 fn sample(pen: Pairs, count: Int) -> Pairs fails Refusal {
   if count > totals_of(pen).fish { fail :too_few }
-  counts = pen.map(pair => pair.1)
-  List.filled_by(pen.size, i => (pen[i].0, share(count, counts, i)))
+  counts = shares_of(count, pen.map(pair => pair.1))
+  List.filled_by(pen.size, i => (pen[i].0, counts[i]))
 }
 
 // R10.
 fn spread_out(count: Int, weight: Int, spread: Int) -> Pairs {
   rising = List.filled_by(spread, i => i + 1)
-  sizes = rising + [spread + 1] + rising.reversed()
-  List.filled_by(sizes.size, i => (weight - spread + i, share(count, sizes, i)))
+  counts = shares_of(count, rising + [spread + 1] + rising.reversed())
+  List.filled_by(counts.size, i => (weight - spread + i, counts[i]))
 }
 
 fn grown(pen: Pairs, gain: Int) -> Pairs fails Refusal {
   if pen.is_empty() { fail :too_few }
-  biomasses = pen.map(pair => pair.0 * pair.1)
+  gains = shares_of(gain, pen.map(pair => pair.0 * pair.1))
   var pairs: Pairs = []
   for i, (weight, count) in pen {
-    grams = share(gain, biomasses, i)
+    grams = gains[i]
     pairs.push((weight + grams / count, count - grams % count))
     pairs.push((weight + grams / count + 1, grams % count))
   }
@@ -298,6 +300,10 @@ test "narrow batches match the model and the books, however they're rounded" {
       _ = check_steps([:stock(:a, 3, 99), :smolt(:a, count, 100, spread)])
     }
   }
+}
+
+test "the widest batch matches the model and the books" {
+  _ = check_steps([:smolt(:a, 9_950_000, 25_000, 24_999), :grow(:a, 5), :die(:a, 500)])
 }
 
 // A number of up to `max_digits` digits, which is as likely to be short as long.
