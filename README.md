@@ -79,6 +79,8 @@ without a farm. `Refusal` is in `salmon/farms/refusals`, and the ranged types fo
 `salmon/farms/units`.
 
 ## What's proved
+Labels such as R1 and P1 are SPEC.md's rules and promises.
+
 Of pens:
 - A pen's classes are in ascending weight, with none empty or repeated (R1). It holds at most
   10,000,000 fish, each of 1 to 50,000 g.
@@ -88,11 +90,11 @@ Of pens:
 - `combine` succeeds exactly when the fish total at most 10,000,000, and each weight's count is then
   the sum of the two (P2).
 - `sieve` gives exactly the fish below the cut, and exactly the rest (P3).
-- Those three keep every gram. Stocking a pen adds just the fish that were given.
+- `split`, `combine` and `sieve` keep every gram. Stocking a pen adds just the fish that were given.
 - `grow` succeeds exactly when the pen has fish and none would go over 50,000 g. The fish then have
   the weights that R3 and R5 say. The pen keeps its fish and gains exactly the grams that were
-  given, and no weight has more fish below it than before. Rounding never refuses a gain that would
-  fit if all the fish grew by the same percentage.
+  given. Growth never leaves more fish under any cut than there were before. Rounding never refuses
+  a gain that would fit if all the fish grew by the same percentage.
 - A histogram's bins ascend, and none is empty. Every fish is in the bin that R6 says, each bin has
   just its own fish and grams, and the bins add up to the total, which is the pen's.
 
@@ -109,23 +111,26 @@ Of a farm's methods, whatever their arguments:
   SPREAD is even, and otherwise from 0 to SPREAD grams less.
 - A harvest takes the catch that R7 says. It never overloads the boat, never takes a fish below the
   cut, and no larger catch of the eligible fish would fit (P6).
-- Its sale sizes ascend, and none is empty. Every harvested fish is in just the size that R8 says,
-  each size has just its own fish and gutted grams, and `gutted` is their sum (P8).
+- A harvest's sale sizes ascend, and none is empty. Every harvested fish is in just the size that R8
+  says, each size has just its own fish and gutted grams, and `gutted` is their sum (P8).
 - `plan` gives the answer or the refusal that `harvest` would, and can't change the farm.
 - A farm starts empty. `stock` and `smolt` add just their fish and grams to the farm's totals,
   `grow` adds just its gain, `die` and `harvest` remove just what they answer, and no other method
   changes them (P4).
-- Each of those five, and each transfer, is booked once, to the pens and lines that R9 says, and no
-  other line of `stocked` to `harvested` changes. `books` gives exactly those sums, however large,
-  and `all_books` gives them summed over all pens.
+- Each stocking, gain, transfer, death and harvest is booked once, just where R9 says. `books` gives
+  a pen's exact sums, however large, and `all_books` adds them up over all pens.
 - Every pen's books balance, in fish and in grams, and their `total` is what the pen holds. So do
   the farm's, where in equals out (P7).
-- None can panic or overflow. That each one finishes is only tested.
+- No method can panic or overflow. That each one finishes is only tested.
 
-The proofs stop at those methods. Of the driver, two things are proved: a refused line leaves the
-farm unchanged, and it never waits for input until all that it has printed is written out. The
-compiler also checks that the library does no input or output, and that the driver opens no files
-and uses no network or other programs.
+Of the driver, just two things:
+- Running a line that's refused leaves the farm unchanged. That the driver then goes on to the next
+  line with the same farm is only tested.
+- Before it waits for more input, all that it has printed to standard output is written out. This
+  doesn't cover standard error, where a message that can't be written is dropped.
+
+The compiler also checks that the library does no input or output, and that the driver opens no
+files and uses no network or other programs.
 
 ## What's only tested
 - That a line of text makes the right call and prints its answer: by examples, and on generated
