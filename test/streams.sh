@@ -86,3 +86,30 @@ yes 'stock a 1 1' | head -n 500000 > log
 } | { read -r answer; : > log; cat > /dev/null; }
 expect_equal "$(cat code)" 3
 grep -q '^stopped early: .*standard input' err
+
+# run_while_adding LAST_LINE ADDED runs a long log that ends with LAST_LINE. The driver is held up
+# by its output, far from that line, until ADDED is in the log too.
+run_while_adding() {
+  { yes 'stock a 1 1' | head -n 200000; printf '%b' "$1"; } > log
+  {
+    code=0
+    timeout 60 "$PROGRAM" < log 2> err || code=$?
+    echo "$code" > code
+  } | { read -r answer; printf '%b' "$2" >> log; echo "$answer"; cat; } > out
+}
+
+# Half of a line isn't run once the rest has been written, and the earlier answers stand.
+run_while_adding 'stock b 1000 45' '00\n'
+expect_equal "$(uniq -c out | sed 's/^ *//')" '200000 ok 1 1'
+expect_equal "$(cat code)" 3
+expect_equal "$(cat err)" 'stopped early: line 200001 was still being written, so it was not run'
+
+# A last line with no ending runs if the file hasn't grown.
+run_while_adding 'stock b 1000 45' ''
+expect_equal "$(tail -n 1 out)" 'ok 1000 45000'
+expect_equal "$(cat code) $(cat err)" '0 '
+
+# Whole lines that are added later go unread.
+run_while_adding 'stock b 1000 4500\n' 'stock c 1 1\n'
+expect_equal "$(tail -n 1 out)" 'ok 1000 4500000'
+expect_equal "$(cat code) $(cat err)" '0 '
