@@ -1,6 +1,8 @@
 // These tests run the real main on a simulated machine.
 
+import system { FakeDisk, FakeStdin, FakeStdout }
 import server/scenarios { CommandResult, becomes_true, run_command, start_command }
+import ./units { Count, Weight }
 
 fn with_driver(scene: fn()) { scenarios.run(main, autostart: false, scene) }
 
@@ -59,6 +61,54 @@ test "each line is answered before the driver waits for more" with scenarios {
     expect driver.wait_for_exit(1s) == 1
     expect driver.stdout() == all_answers
   })
+}
+
+// Makes standard input a file on the fake disk, as `< log` does.
+fn redirect_from_log() {
+  file = io.open("log")
+  Stdin.stat_file.answer_next(:ok(file.stat()))
+  Stdin.open_file.answer_next(:ok(file.into_handle()))
+}
+
+type Ending = lf | crlf | blanks
+
+// A writer is at any byte of its log as the driver starts, and adds more after the first answer.
+test "wherever a growing log is cut, just its whole lines run" (
+  batches: List<(Count, Weight, Ending)>,
+  start: u16,
+  growth: u8,
+)
+    with Fs, Disk, FileInfo, FileControl = FakeDisk.new(),
+      Stdin = FakeStdin.new([]),
+      Stdout, Console = FakeStdout.new() {
+  first_line = "stock first 1 1\n"
+  var log = "{first_line}", answers: List<Text> = ["ok 1 1\n"]
+  for at, (count, weight, ending) in batches {
+    log.add("stock p{at} {count} {weight}")
+    log.add(match ending {
+      :lf => "\n"
+      :crlf => "\r\n"
+      :blanks => " \t\n"
+    })
+
+    answers.push("ok {count} {count * weight}\n")
+  }
+
+  cut = first_line.size + Int(start) % (log.size - first_line.size + 1)
+  later = log[cut..].first_bytes(1 + Int(growth))
+  io.save("log", log[..cut])
+  redirect_from_log()
+
+  var printed = List<Text>(), has_stopped = false
+  _ = run_input(answer => {
+    if printed.is_empty() { io.open_to_write("log").add(later) }
+    printed.push(answer.utf8_lossy())
+  }) catch _ {
+    has_stopped = true
+  }
+
+  expect printed == answers[..log[..cut].count("\n")]
+  expect has_stopped == not log[..cut].ends_with("\n")
 }
 
 test "example: stocked fish are shown in bins" with scenarios {
