@@ -32,6 +32,7 @@
 15. A plan gives just the answer or refusal that the harvest would, and changes nothing.
 16. A batch of smolt adds exactly COUNT fish, none of them more than SPREAD grams from WEIGHT (P9).
 17. The fish that were already in the pen keep their weights when a batch is added (P10).
+18. The driver never runs the start of a line whose end is already in its file (P11).
 
 ## Other rules
 - Bytes outside ASCII are ordinary characters that fit no field, so the line is `unknown-op` or
@@ -40,9 +41,9 @@
 - If standard input can't be read or standard output can't be written, the driver stops, says why on
   standard error and exits 3. A closed output pipe ends it quietly, with 141.
 - The driver answers each line before it waits for more, so another program can converse with it.
-- With `< FILE`, the driver reads only what the file held at the start, so answers that are appended
-  to it aren't run. If the file gets shorter meanwhile, that's unreadable input. A file that's
-  already partly read, or is opened with `<>`, is read like a pipe, with no such protection.
+- With `< FILE`, a file that gets shorter while it's read is unreadable input.
+- A file that's already partly read, or is opened with `<>`, is read like a pipe. The driver follows
+  it as it grows, up to the first end that it meets, and runs a last line there that has no ending.
 - In a library call, a negative number is `range`. In the driver it's `malformed`, for its sign.
 - `pens.grow` gives none both for an empty pen and for a fish that would be too heavy. A farm's
   `grow` tells them apart, as `too-few` and `limit`.

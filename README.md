@@ -53,6 +53,14 @@ weight. `plan` in place of `harvest` gives the same answer, and leaves the fish 
     harvested 3 14000
     total 3 14000
 
+### Reading a log
+With `< FILE`, the driver reads only what the file held at the start, so lines that are added later
+go unread. If its last line has no ending and the file has grown since, that line isn't run. The
+earlier answers stand, and the driver says why on standard error and exits 3.
+
+There's a limit: a line that's still unfinished when the driver reaches it looks whole, and is run.
+So have whatever writes the log add each line in one write, with its ending.
+
 ## The library
 Add it to your Stet project with `stet add DIR/src salmon/farms`, where DIR is this folder. A `Farm`
 has a method for each operation, which returns the answer or fails with a `Refusal`, whose `word` is
@@ -135,6 +143,8 @@ files and uses no network or other programs.
 ## What's only tested
 - That a line of text makes the right call and prints its answer: by examples, and on generated
   lines against a model of the spec. That model also checks the farm, apart from the proofs.
+- That half of a line isn't run once its file has grown: on generated logs that are cut at any byte,
+  and on the built driver.
 - By examples: line endings, the refusals that come from reading a line's fields, how each refusal's
   word is spelled, line numbers and exit codes, and that each line is answered before the driver
   waits for more.

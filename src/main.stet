@@ -1,5 +1,6 @@
 // The driver: runs each line of standard input as an operation on one farm.
 
+import error
 import io
 import streams
 import system
@@ -12,7 +13,7 @@ fn main() -> u8 {
     after Stdout.write(_) returned _ { Stdout.flush returned :done }
   }
 
-  claim never uses Stdin except [io.stdin, io.Reader.next]
+  claim never uses Stdin except [io.open_stdin, io.stdin, io.Reader.next]
 
   if not Env.args().is_empty() { return io.report(2, "usage") }
 
@@ -28,10 +29,18 @@ fn main() -> u8 {
 fn run_input(print: fn([u8]) fails io.Error) -> Bool {
   var farm = Farm(), was_any_refused = false
 
-  // A file is read only to the size that it has now, since the answers may be appended to it.
-  var input = io.stdin(), lines = streams.LineReader(system.no_limit)
+  // A file is read only to the size that it has now, which may be partway through a line. One that
+  // can't be opened again, for want of a descriptor, is still read like a pipe.
+  redirected = io.open_stdin() catch _ { none }
+  var input = if redirected is some(file) { file.reader() } else { io.stdin() }
+  var lines = streams.LineReader(system.no_limit)
   while lines.next(() => flush_and_read(edit input)) {
-    answer = commands.run(edit farm, without_ending(lines.line_with_ending())) catch refusal {
+    line = lines.line_with_ending()
+    if not line.ends_with("\n") and has_grown(redirected, input) {
+      fail error.other("line {lines.number} was still being written, so it was not run")
+    }
+
+    answer = commands.run(edit farm, without_ending(line)) catch refusal {
       print("error {refusal.word}\n")
       io.print_error("line {lines.number}: {refusal.word}")
       was_any_refused = true
@@ -48,6 +57,11 @@ fn run_input(print: fn([u8]) fails io.Error) -> Bool {
 fn flush_and_read(edit input: io.Reader) -> List<u8>? {
   if Stdout.flush() is :failed(reason) { fail io.Error { path: "standard output", reason } }
   input.next()
+}
+
+// Whether standard input is a file that's now longer than what `input` will read of it.
+fn has_grown(redirected: io.File?, input: io.Reader) -> Bool {
+  redirected is some(file) and input.size() is some(at_start) and file.size() > at_start
 }
 
 // A CR is part of the ending only if an LF follows it.

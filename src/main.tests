@@ -65,9 +65,7 @@ test "each line is answered before the driver waits for more" with scenarios {
 
 // Makes standard input a file on the fake disk, as `< log` does.
 fn redirect_from_log() {
-  file = io.open("log")
-  Stdin.stat_file.answer_next(:ok(file.stat()))
-  Stdin.open_file.answer_next(:ok(file.into_handle()))
+  Stdin.open_file.answer_next(:ok(io.open("log").into_handle()))
 }
 
 type Ending = lf | crlf | blanks
