@@ -113,3 +113,16 @@ expect_equal "$(cat code) $(cat err)" '0 '
 run_while_adding 'stock b 1000 4500\n' 'stock c 1 1\n'
 expect_equal "$(tail -n 1 out)" 'ok 1000 4500000'
 expect_equal "$(cat code) $(cat err)" '0 '
+
+# A log that's partly read, or is open for writing too, doesn't feed the driver its own answers.
+check_runs_nothing() {
+  printf 'header\nstock a 1 1\n' | tee log > expected
+  code=0
+  (ulimit -f 100; eval "$1") 2> err || code=$?
+  expect_equal "$code" 3
+  cmp expected log
+  expect_equal "$(cat err)" 'not run: standard input is the same file as standard output'
+}
+
+check_runs_nothing '(read -r header; timeout 60 "$PROGRAM" >> log) < log'
+check_runs_nothing 'timeout 60 "$PROGRAM" <> log >> log'
