@@ -33,6 +33,7 @@
 16. A batch of smolt adds exactly COUNT fish, none of them more than SPREAD grams from WEIGHT (P9).
 17. The fish that were already in the pen keep their weights when a batch is added (P10).
 18. The driver never runs the start of a line whose end is already in its file (P11).
+19. The driver never reads back its own answers or messages from a file (P12).
 
 ## Other rules
 - Bytes outside ASCII are ordinary characters that fit no field, so the line is `unknown-op` or
@@ -44,6 +45,8 @@
 - With `< FILE`, a file that gets shorter while it's read is unreadable input.
 - A file that's already partly read, or is opened with `<>`, is read like a pipe. The driver follows
   it as it grows, up to the first end that it meets, and runs a last line there that has no ending.
+- The driver can't tell what a stream is if it has no descriptor to spare, or the file's path is
+  over 4,096 bytes. It then runs as usual, but Stet's runtime adds a line on standard error.
 - In a library call, a negative number is `range`. In the driver it's `malformed`, for its sign.
 - `pens.grow` gives none both for an empty pen and for a fish that would be too heavy. A farm's
   `grow` tells them apart, as `too-few` and `limit`.

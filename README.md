@@ -61,6 +61,11 @@ earlier answers stand, and the driver says why on standard error and exits 3.
 There's a limit: a line that's still unfinished when the driver reaches it looks whole, and is run.
 So have whatever writes the log add each line in one write, with its ending.
 
+Send the answers somewhere else. If standard output or standard error is the file that's being read,
+as in `< log >> log` or `< log 2>> log`, the driver runs nothing, says why and exits 3. It can't tell
+when they get there through another program, as in `| tee -a log`, or on a system that has no
+/dev/stdin.
+
 ## The library
 Add it to your Stet project with `stet add DIR/src salmon/farms`, where DIR is this folder. A `Farm`
 has a method for each operation, which returns the answer or fails with a `Refusal`, whose `word` is
@@ -131,20 +136,24 @@ Of a farm's methods, whatever their arguments:
   the farm's, where in equals out (P7).
 - No method can panic or overflow. That each one finishes is only tested.
 
-Of the driver, just two things:
+Of the driver, just three things:
 - Running a line that's refused leaves the farm unchanged. That the driver then goes on to the next
   line with the same farm is only tested.
 - Before it waits for more input, all that it has printed to standard output is written out. This
   doesn't cover standard error, where a message that can't be written is dropped.
+- It reads no input unless its check for an output that's the input file has found none. That the
+  check finds one is only tested.
 
-The compiler also checks that the library does no input or output, and that the driver opens no
-files and uses no network or other programs.
+The compiler also checks that the library does no input or output, and that the driver uses no
+network or other programs, and no files but /dev/stdin, /dev/stdout and /dev/stderr.
 
 ## What's only tested
 - That a line of text makes the right call and prints its answer: by examples, and on generated
   lines against a model of the spec. That model also checks the farm, apart from the proofs.
 - That half of a line isn't run once its file has grown: on generated logs that are cut at any byte,
   and on the built driver.
+- By test/same_file.sh: that nothing runs when an output is the input file, however each is opened
+  or named. That a terminal or a socket on both sides still works was tried by hand.
 - By examples: line endings, the refusals that come from reading a line's fields, how each refusal's
   word is spelled, line numbers and exit codes, and that each line is answered before the driver
   waits for more.

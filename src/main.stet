@@ -15,7 +15,13 @@ fn main() -> u8 {
 
   claim never uses Stdin except [io.open_stdin, io.stdin, io.Reader.next]
 
+  // Nothing is read until both outputs have been compared with the input.
+  claim before io.Reader.next(_) { find_output_that_is_input returned none }
+
   if not Env.args().is_empty() { return io.report(2, "usage") }
+  if find_output_that_is_input() is some(output) {
+    return io.report(3, "not run: standard input is the same file as {output}")
+  }
 
   var was_any_refused = false
   io.with_stdout(print => { was_any_refused = run_input(print) }) catch e {
@@ -23,6 +29,26 @@ fn main() -> u8 {
   }
 
   if was_any_refused { 1 } else { 0 }
+}
+
+// Names an output that goes to the file that's being read, where it would be read back as input.
+fn find_output_that_is_input() -> LogLine? {
+  input = try regular_file("/dev/stdin")
+  if regular_file("/dev/stdout") is some(file) and file.is_same_file(input) {
+    return "standard output"
+  }
+
+  if regular_file("/dev/stderr") is some(file) and file.is_same_file(input) {
+    return "standard error"
+  }
+
+  none
+}
+
+// Returns none for any other kind of stream, and if the system won't say what it is.
+fn regular_file(stream: Path) -> io.Stat? {
+  stat = try (io.stat(stream) catch _ { none })
+  if stat.kind is :file { stat } else { none }
 }
 
 // Answers each line as it arrives, and returns whether any was refused.

@@ -1,5 +1,6 @@
 // These tests run the real main on a simulated machine.
 
+import file_details
 import system { FakeDisk, FakeStdin, FakeStdout }
 import server/scenarios { CommandResult, becomes_true, run_command, start_command }
 import ./units { Count, Weight }
@@ -107,6 +108,27 @@ test "wherever a growing log is cut, just its whole lines run" (
 
   expect printed == answers[..log[..cut].count("\n")]
   expect has_stopped == not log[..cut].ends_with("\n")
+}
+
+// Has each stream's name lead to one file, as it does when all three are redirected to it.
+fn link_streams_to(target: Path) {
+  io.make_folders("/dev")
+  file_details.make_symlink(target, "/dev/stdin")
+  file_details.make_symlink(target, "/dev/stdout")
+  file_details.make_symlink(target, "/dev/stderr")
+}
+
+test "a stream that can't be looked at isn't taken for the input file"
+    with Fs, Disk, FileInfo, FileControl = FakeDisk.new() {
+  io.save("/tmp/log", "")
+  expect find_output_that_is_input() is none
+
+  link_streams_to("/tmp/log")
+  expect "{find_output_that_is_input() else "neither"}" == "standard output"
+  Fs.denied = ["/dev/stdout"]
+  expect "{find_output_that_is_input() else "neither"}" == "standard error"
+  Fs.denied = ["/dev/stdin"]
+  expect find_output_that_is_input() is none
 }
 
 test "example: stocked fish are shown in bins" with scenarios {

@@ -61,22 +61,6 @@ expect_equal "$(cat out)" 'ok 1 1'
 expect_equal "$(cat err)" ''
 expect_equal "$(cat code)" 141
 
-# Answers that are appended to the input file aren't read back as operations. The limit on a file's
-# size stops a driver that would otherwise fill the disk.
-echo 'stock a 1 1' > log
-code=0
-(ulimit -f 100; timeout 60 "$PROGRAM" < log >> log 2> /dev/null) || code=$?
-expect_equal "$code" 0
-expect_equal "$(cat log)" 'stock a 1 1
-ok 1 1'
-
-echo 'feed a 1' > log
-code=0
-(ulimit -f 100; timeout 60 "$PROGRAM" < log > /dev/null 2>> log) || code=$?
-expect_equal "$code" 1
-expect_equal "$(cat log)" 'feed a 1
-line 1: unknown-op'
-
 # A file that's emptied while it's being read doesn't look like a finished run.
 yes 'stock a 1 1' | head -n 500000 > log
 {
@@ -114,7 +98,8 @@ run_while_adding 'stock b 1000 4500\n' 'stock c 1 1\n'
 expect_equal "$(tail -n 1 out)" 'ok 1000 4500000'
 expect_equal "$(cat code) $(cat err)" '0 '
 
-# A log that's partly read, or is open for writing too, doesn't feed the driver its own answers.
+# A log that's partly read, or is open for writing too, doesn't feed the driver its own answers. The
+# limit on a file's size stops a driver that would otherwise fill the disk.
 check_runs_nothing() {
   printf 'header\nstock a 1 1\n' | tee log > expected
   code=0
