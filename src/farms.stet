@@ -46,6 +46,11 @@ pub type Farm { pub readonly pens: Map<Text, Pen>, ledgers: Ledgers }
 // Other projects can compare farms, though the ledgers are private.
 Farm is Equal
 
+// P13. It doesn't matter how the farms got there.
+pub proof fn equal_by_pens_and_books(a: Farm, b: Farm) {
+  claim (a == b) == (a.pens == b.pens and a.ledgers.has_same_amounts(b.ledgers))
+}
+
 pub spec fn Farm.fish(self) -> Int { @pens.values().sum(pen => fish_in(pen.classes)) }
 
 pub spec fn Farm.grams(self) -> Int { @pens.values().sum(pen => grams_in(pen.classes)) }

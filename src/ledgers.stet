@@ -101,6 +101,16 @@ pub spec fn Ledgers.amount(self, name: Str, account: Account, measure: Measure) 
   ledger.amount(account, measure)
 }
 
+pub spec fn Ledgers.has_same_amounts(self, other: Ledgers) -> Bool {
+  every name: Text {
+    every account: Account {
+      every measure: Measure {
+        @amount(name, account, measure) == other.amount(name, account, measure)
+      }
+    }
+  }
+}
+
 pub spec fn Ledgers.over_all_pens(self, account: Account, measure: Measure) -> Int {
   opaque
 
