@@ -34,6 +34,7 @@
 17. The fish that were already in the pen keep their weights when a batch is added (P10).
 18. The driver never runs the start of a line whose end is already in its file (P11).
 19. The driver never reads back its own answers or messages from a file (P12).
+20. Two farms are equal exactly when their pens and books are, however large the sums (P13).
 
 ## Other rules
 - Bytes outside ASCII are ordinary characters that fit no field, so the line is `unknown-op` or
@@ -50,5 +51,3 @@
 - In a library call, a negative number is `range`. In the driver it's `malformed`, for its sign.
 - `pens.grow` gives none both for an empty pen and for a fish that would be too heavy. A farm's
   `grow` tells them apart, as `too-few` and `limit`.
-- Two farms are `==` only if their books match as well as their pens. Once a sum has passed 2^63,
-  farms that reached the same books by different operations may still compare unequal.

@@ -134,6 +134,7 @@ Of a farm's methods, whatever their arguments:
   a pen's exact sums, however large, and `all_books` adds them up over all pens.
 - Every pen's books balance, in fish and in grams, and their `total` is what the pen holds. So do
   the farm's, where in equals out (P7).
+- Two farms are `==` exactly when their pens and each pen's books are, however large the sums (P13).
 - No method can panic or overflow. That each one finishes is only tested.
 
 Of the driver, just three things:

@@ -31,8 +31,36 @@ type Ledger { running: [Totals; 6], set_aside: List<(Account, Totals)> }
 pub type Ledgers { by_pen: Map<Text, Ledger>, whole: Ledger }
   claim is_sum_of(@whole, @by_pen)
 
-Ledger is Equal
-Ledgers is Equal
+// Where a sum was set aside depends on the order of the operations, so only the sums count.
+Ledger is Equal {
+  fn equals(self, other: Self) -> Bool {
+    claim result == every account: Account { @agrees_with(other, account) }
+
+    Account.all.all(account => @has_same_sum(other, account))
+  }
+}
+
+// The whole farm's ledger follows from the pens'.
+Ledgers is Equal {
+  fn equals(self, other: Self) -> Bool {
+    claim result
+      == (every name: Text { @has(name) == other.has(name) } and @has_same_amounts(other))
+
+    prove every name, ledger in @by_pen {
+      every account: Account {
+        @amount(name, account, :fish) == ledger.amount(account, :fish)
+          and @amount(name, account, :grams) == ledger.amount(account, :grams)
+      }
+    }
+
+    @by_pen == other.by_pen
+  }
+}
+
+spec fn Ledger.agrees_with(self, other: Ledger, account: Account) -> Bool {
+  @amount(account, :fish) == other.amount(account, :fish)
+    and @amount(account, :grams) == other.amount(account, :grams)
+}
 
 spec fn is_sum_of(whole: Ledger, by_pen: Map<Text, Ledger>) -> Bool {
   opaque
@@ -260,6 +288,25 @@ fn Ledger.sum(self, account: Account) -> Sum {
   }
 
   sum
+}
+
+fn Ledger.has_same_sum(self, other: Ledger, account: Account) -> Bool {
+  claim result == @agrees_with(other, account)
+
+  // Nearly every ledger can be compared without making big numbers.
+  if @set_aside.is_empty() and other.set_aside.is_empty() {
+    return @running[Int(account)] == other.running[Int(account)]
+  }
+
+  ours = @sum(account)
+  theirs = other.sum(account)
+  proof ours.fish.equals_by_value(theirs.fish)
+  proof ours.grams.equals_by_value(theirs.grams)
+  prove ours.value(:fish) == @amount(account, :fish)
+  prove ours.value(:grams) == @amount(account, :grams)
+  prove theirs.value(:fish) == other.amount(account, :fish)
+  prove theirs.value(:grams) == other.amount(account, :grams)
+  ours == theirs
 }
 
 fn Sum.of(amount: Totals) -> Sum {

@@ -36,3 +36,19 @@ test "sums stay exact past 64 bits, in fish and in grams" {
       + "27670116110564327418/27670116110564327421 0/0 3/3"
   expect ledgers.of_farm() == books
 }
+
+fn ledgers_of(amounts: [Int]) -> Ledgers {
+  var ledgers = Ledgers()
+  for amount in amounts {
+    ledgers.record("a", :stocked, Totals { fish: amount, grams: amount })
+  }
+
+  ledgers
+}
+
+test "ledgers are equal when their sums are, wherever those passed 63 bits" {
+  most = Int.max_value()
+  expect ledgers_of([1, most - 1, most]) == ledgers_of([most - 1, most, 1])
+  expect ledgers_of([most, 1]) != ledgers_of([1])
+  expect ledgers_of([most, 1]) != ledgers_of([most, 2])
+}
