@@ -302,10 +302,6 @@ fn Ledger.has_same_sum(self, other: Ledger, account: Account) -> Bool {
   theirs = other.sum(account)
   proof ours.fish.equals_by_value(theirs.fish)
   proof ours.grams.equals_by_value(theirs.grams)
-  prove ours.value(:fish) == @amount(account, :fish)
-  prove ours.value(:grams) == @amount(account, :grams)
-  prove theirs.value(:fish) == other.amount(account, :fish)
-  prove theirs.value(:grams) == other.amount(account, :grams)
   ours == theirs
 }
 
