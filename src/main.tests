@@ -889,3 +889,72 @@ test "example: a full pen from one wide batch" with scenarios {
     """
   expect_run(input, CommandResult { stdout })
 }
+
+test "example: a fish whose share is under half a gram misses each small gain" with scenarios {
+  input = """
+    stock a 1 100
+    stock a 1000 5000
+    grow a 20000
+    grow a 20000
+    grow a 20000
+    show a 1
+    stock b 1 100
+    stock b 1000 5000
+    grow b 60000
+    show b 1
+
+    """
+  stdout = """
+    ok 1 100
+    ok 1000 5000000
+    ok 1001 5020100
+    ok 1001 5040100
+    ok 1001 5060100
+    100 1 100
+    5060 1000 5060000
+    total 1001 5060100
+    ok 1 100
+    ok 1000 5000000
+    ok 1001 5060100
+    101 1 101
+    5059 1 5059
+    5060 999 5054940
+    total 1001 5060100
+
+    """
+  expect_run(input, CommandResult { stdout })
+}
+
+test "example: small gains can round in one fish's favor each time" with scenarios {
+  input = """
+    stock a 1000 100
+    stock a 1 150
+    grow a 400
+    grow a 400
+    grow a 400
+    show a 150
+    stock b 1000 100
+    stock b 1 150
+    grow b 1200
+    show b 150
+
+    """
+  stdout = """
+    ok 1000 100000
+    ok 1 150
+    ok 1001 100550
+    ok 1001 100950
+    ok 1001 101350
+    0 1000 101197
+    150 1 153
+    total 1001 101350
+    ok 1000 100000
+    ok 1 150
+    ok 1001 101350
+    0 1000 101198
+    150 1 152
+    total 1001 101350
+
+    """
+  expect_run(input, CommandResult { stdout })
+}

@@ -304,6 +304,25 @@ pub proof fn even_growth_fits(classes: [Class], gain: Gain) {
   claim can_gain(classes, gain)
 }
 
+// A fish that grows to `weight` has gained less than a gram more or less than its exact share.
+pub proof fn each_fish_gains_fairly(classes: [Class], gain: Gain, class: Class, weight: Int) {
+  require classes.has(class), spread_at(class, gain_of(classes, gain, class), weight) > 0
+
+  claim is_fair(weight - class.weight, gain, class.weight, grams_in(classes))
+
+  spec share = gain_of(classes, gain, class)
+  spec grams = grams_in(classes)
+  spec gained = weight - class.weight
+  prove grams > 0
+  prove is_fair(share, gain, class.weight * class.count, grams)
+  prove share >= 0
+  prove (gained - 1) * class.count <= share - 1 and share + 1 <= (gained + 1) * class.count
+  prove (gained - 1) * class.count * grams <= (share - 1) * grams
+  prove (share + 1) * grams <= (gained + 1) * class.count * grams
+  prove (gained - 1) * grams * class.count < gain * class.weight * class.count
+  prove gain * class.weight * class.count < (gained + 1) * grams * class.count
+}
+
 // Shares `gain` over the classes in proportion to their biomass, and then as evenly as whole grams
 // allow within each class (R5). Returns none if the pen is empty, or a fish would be too heavy.
 pub fn grow(pen: Pen, gain: Gain) -> Pen? {
