@@ -4,9 +4,24 @@ A library that tracks the weight distribution of each pen on a salmon farm throu
 grading, transfers, deaths and harvests, in whole fish and whole grams, and keeps each pen's books.
 It comes with a driver that reads one operation a line. SPEC.md has the operations and their rules.
 
-Book small deaths and gains together where you can. Each operation is rounded by itself (R3), so
-many tiny ones all fall on the middle weights. From ten classes of 100 fish, 500 of `die P 1` empty
-the middle four, where one `die P 500` halves each.
+Book small deaths together where you can. Each operation is rounded by itself (R3), so many tiny
+deaths all fall on the middle weights. From ten classes of 100 fish, 500 of `die P 1` empty the
+middle four, where one `die P 500` halves each.
+
+Save up gains until they average 5 g a fish. Each `grow` leaves a fish less than a gram from its
+exact share, but it can err the same way every time. So a fish whose share is under half a gram may
+never grow, while others become giants. The totals stay right, and there's no warning. This is the
+same gain after `smolt a 150000 100 36`, booked in three ways:
+
+| Booked as | Each gain, per fish | Lightest fish | Heaviest fish | Standard deviation |
+|-|-|-|-|-|
+| one `grow a 734400000` | 4,896 g | 3,197 g | 6,795 g | 754 g |
+| 960 of `grow a 765000` | 5.1 g | 2,944 g | 6,856 g | 759 g |
+| 14,400 of `grow a 51000` | 0.34 g | 64 g | 14,490 g | 854 g |
+
+A share goes by weight, so 5 g isn't enough for a fish that's under a tenth of the pen's mean. One
+of 100 g among 1,000 of 5,000 g gets nothing from three of `grow a 20000`, and 1 g from one
+`grow a 60000`.
 
 ## The driver
 `stet build` writes it to tmp/main.
@@ -106,8 +121,9 @@ Of pens:
 - `split`, `combine` and `sieve` keep every gram. Stocking a pen adds just the fish that were given.
 - `grow` succeeds exactly when the pen has fish and none would go over 50,000 g. The fish then have
   the weights that R3 and R5 say. The pen keeps its fish and gains exactly the grams that were
-  given. Growth never leaves more fish under any cut than there were before. Rounding never refuses
-  a gain that would fit if all the fish grew by the same percentage.
+  given. In one `grow`, each fish gains less than a gram more or less than its exact share. Growth
+  never leaves more fish under any cut than there were before. Rounding never refuses a gain that
+  would fit if all the fish grew by the same percentage.
 - A histogram's bins ascend, and none is empty. Every fish is in the bin that R6 says, each bin has
   just its own fish and grams, and the bins add up to the total, which is the pen's.
 
@@ -162,6 +178,7 @@ network or other programs, and no files but /dev/stdin, /dev/stdout and /dev/std
   a closed pipe, an input file that grows or shrinks, a full pen of 50,000 classes, the widest
   batch, lines of 10 MB and more, and books that pass 64 bits.
 - By one example: that a SPREAD of 2.4 standard deviations gives about that standard deviation.
+- By test/small_gains.sh: the table of small gains above.
 - By test/library.sh: that another project can add the library and use all of it.
 - By hand: speed. A `harvest` or `plan` on 10,000,000 fish in 50,000 classes takes about 15 ms, and
   the widest `smolt` about 2 ms.
