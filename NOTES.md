@@ -1,12 +1,7 @@
 # Notes
 
 ## Open questions
-- Is it all right that `smolt` sometimes answers and books a few grams under COUNT × WEIGHT? Its
-  ticket asks for COUNT × WEIGHT, since the batch is centered. But R3 rounds halves up, toward the
-  lighter weight on both sides of the center, so `smolt a 2 100 1` adds fish of 99 g and 100 g.
-  Calling that 200 g would break rules 4, 9 and 13 below, so it's answered and booked as 199 g
-  (R10). This never happens with an even SPREAD, and the whole batch is at most SPREAD grams short.
-  To always get COUNT × WEIGHT, a batch would need a rounding rule of its own in place of R3.
+None.
 
 ## Rules that must always hold
 1. Moving or losing some of a pen's fish takes exactly as many as I asked for, and never a fish

@@ -958,3 +958,90 @@ test "example: small gains can round in one fish's favor each time" with scenari
     """
   expect_run(input, CommandResult { stdout })
 }
+
+test "example: a last line with no ending runs if nothing more was written" with scenarios {
+  input = "stock a 2 100\r\nstock b 1000 45"
+  stdout = "ok 2 200\nok 1000 45000\n"
+  expect_run(input, CommandResult { stdout })
+}
+
+test "example: the driver's own answers and messages aren't operations" with scenarios {
+  input = "stock a 1 1\nok 1 1\nerror unknown-op\nline 3: unknown-op\nshow a 1"
+  stdout = """
+    ok 1 1
+    error unknown-op
+    error unknown-op
+    error unknown-op
+    1 1 1
+    total 1 1
+
+    """
+  stderr = "line 2: unknown-op\nline 3: unknown-op\nline 4: unknown-op\n"
+  expect_run(input, CommandResult { exit_code: 1, stdout, stderr })
+}
+
+test "example: a batch is answered and booked as what its fish weigh" with scenarios {
+  input = "smolt a 2 100 1\nshow a 1\nsmolt b 150000 100 39\nbooks\n"
+  stdout = """
+    ok 2 199
+    99 1 99
+    100 1 100
+    total 2 199
+    ok 150000 14999990
+    stocked 150002 15000189
+    gained 0 0
+    in 0 0
+    out 0 0
+    dead 0 0
+    harvested 0 0
+    total 150002 15000189
+
+    """
+  expect_run(input, CommandResult { stdout })
+}
+
+test "example: the same transfers in another order give the same books" with scenarios {
+  input = """
+    stock a 4 100
+    move a b 1
+    move b a 1
+    merge a b
+    merge b a
+    books a
+    stock c 4 100
+    merge c d
+    merge d c
+    move c d 1
+    move d c 1
+    books c
+
+    """
+  stdout = """
+    ok 4 400
+    ok 1 100
+    ok 1 100
+    ok 4 400
+    ok 4 400
+    stocked 4 400
+    gained 0 0
+    in 5 500
+    out 5 500
+    dead 0 0
+    harvested 0 0
+    total 4 400
+    ok 4 400
+    ok 4 400
+    ok 4 400
+    ok 1 100
+    ok 1 100
+    stocked 4 400
+    gained 0 0
+    in 5 500
+    out 5 500
+    dead 0 0
+    harvested 0 0
+    total 4 400
+
+    """
+  expect_run(input, CommandResult { stdout })
+}
