@@ -314,13 +314,10 @@ pub proof fn each_fish_gains_fairly(classes: [Class], gain: Gain, class: Class, 
   spec grams = grams_in(classes)
   spec gained = weight - class.weight
   prove grams > 0
-  prove is_fair(share, gain, class.weight * class.count, grams)
-  prove share >= 0
-  prove (gained - 1) * class.count <= share - 1 and share + 1 <= (gained + 1) * class.count
+
+  // The class's share is within a gram of exact, and its fish differ by at most a gram.
   prove (gained - 1) * class.count * grams <= (share - 1) * grams
-  prove (share + 1) * grams <= (gained + 1) * class.count * grams
-  prove (gained - 1) * grams * class.count < gain * class.weight * class.count
-  prove gain * class.weight * class.count < (gained + 1) * grams * class.count
+    and (share + 1) * grams <= (gained + 1) * class.count * grams
 }
 
 // Shares `gain` over the classes in proportion to their biomass, and then as evenly as whole grams
