@@ -74,7 +74,8 @@ go unread. If its last line has no ending and the file has grown since, that lin
 earlier answers stand, and the driver says why on standard error and exits 3.
 
 There's a limit: a line that's still unfinished when the driver reaches it looks whole, and is run.
-So have whatever writes the log add each line in one write, with its ending.
+So have whatever writes the log add each line in one write, with its ending. A file that's already
+partly read, or is opened with `<>`, is read like a pipe, until there's no more in it.
 
 Send the answers somewhere else. If standard output or standard error is the file that's being read,
 as in `< log >> log` or `< log 2>> log`, the driver runs nothing, says why and exits 3. It can't tell

@@ -14,6 +14,7 @@ fn main() -> u8 {
   }
 
   claim never uses Stdin except [io.open_stdin, io.stdin, io.Reader.next]
+  claim never uses files except [io.stat, io.File.size, io.File.reader, io.Reader.next]
 
   // Nothing is read until both outputs have been compared with the input.
   claim before io.Reader.next(_) { find_output_that_is_input returned none }
