@@ -78,8 +78,8 @@ So have whatever writes the log add each line in one write, with its ending. A f
 partly read, or is opened with `<>`, is read like a pipe, until there's no more in it.
 
 Send the answers somewhere else. If standard output or standard error is the file that's being read,
-as in `< log >> log` or `< log 2>> log`, the driver runs nothing, says why and exits 3. It can't tell
-when they get there through another program, as in `| tee -a log`, or on a system that has no
+as in `< log >> log` or `< log 2>> log`, the driver runs nothing, says why and exits 3. It can't
+tell when they get there through another program, as in `| tee -a log`, or on a system that has no
 /dev/stdin.
 
 ## The library

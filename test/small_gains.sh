@@ -1,5 +1,5 @@
 #!/bin/sh
-# Checks README.md's figures for growth that's booked in small gains, on the built program, $PROGRAM.
+# Checks README.md's figures for small gains on the built program, $PROGRAM.
 set -eu
 
 # check TIMES GAIN 'LIGHTEST HEAVIEST STANDARD_DEVIATION'
