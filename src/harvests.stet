@@ -4,15 +4,16 @@ pub module
 
 must not panic
 
+import ./binning
 import ./pens {
-  Bin, Class, Histogram, Pen, Split, Totals, at_least, count_at, fish_in, grams_in, is_ascending,
+  Class, Histogram, Pen, Split, Totals, at_least, count_at, fish_in, grams_in, is_ascending,
   taken_at, taken_grams,
 }
-import ./shares { is_nearest, running_total }
+import ./shares { running_total }
 import ./units { Load, Weight, Yield }
 
 // In gutted grams.
-const size_width = 1000
+const sale_size_width = 1000
 
 // `gutted` has the sale sizes and their sum, in gutted grams. `live` is what leaves the pen.
 pub data Harvest { gutted: Histogram, live: Totals }
@@ -130,42 +131,9 @@ proof fn one_more_fish(classes: [Class], count: Int, upto: Int) {
   }
 }
 
-// R8.
-pub spec fn gutted_weight(weight: Weight, yield: Yield) -> Int {
-  claim is_nearest(result, weight * yield, 1000)
-
-  (2 * weight * yield + 1000) / 2000
-}
-
-pub spec fn is_in_size(class: Class, yield: Yield, low: Int) -> Bool {
-  low <= gutted_weight(class.weight, yield) < low + 1000
-}
-
-// R8: a size starts at a whole kilogram, and has just the fish whose gutted weight is in its range.
-pub spec fn is_size_of(size: Bin, caught: [Class], yield: Yield) -> Bool {
-  size.low % 1000 == 0
-    and size.fish
-      == caught.sum(class => if is_in_size(class, yield, size.low) { class.count } else { 0 })
-    and size.grams == caught.sum(class => if is_in_size(class, yield, size.low) {
-      gutted_weight(class.weight, yield) * class.count
-    } else {
-      0
-    })
-}
-
-// P8: every size that has fish is given once, lightest first, and they add up to the whole catch.
+// R8 and P8: the sale sizes are bins of a kilogram, by gutted weight, and have each fish once.
 pub spec fn is_sale_of(sale: Histogram, caught: [Class], yield: Yield) -> Bool {
-  sizes = sale.bins
-  sale.total.fish == fish_in(caught)
-    and sale.total.fish == sizes.sum(size => size.fish)
-    and sale.total.grams == sizes.sum(size => size.grams)
-    and every size in sizes { size.fish > 0 and is_size_of(size, caught, yield) }
-    and every class in caught {
-      any size in sizes { is_in_size(class, yield, size.low) }
-    }
-    and every j in 0..sizes.size {
-      every i in 0..j { sizes[i].low < sizes[j].low }
-    }
+  binning.is_histogram_at(sale, caught, 1000, yield)
 }
 
 // The answer is the live totals and the sale sizes of the boatload.
@@ -189,46 +157,5 @@ internal fn sale_sizes(caught: Pen, yield: Yield) -> Histogram {
   claim is_sale_of(result, caught.classes, yield)
   claim terminates
 
-  var bins = List<Bin>(), total_grams = 0
-  for at, class in caught.classes {
-    invariant every bin in bins { bin.fish >= 0 and 0 <= bin.grams <= total_grams }
-    invariant bins.sum(bin => bin.fish) == fish_in(caught.classes[..at])
-    invariant bins.sum(bin => bin.grams) == total_grams
-    invariant 0 <= total_grams <= 50_000 * fish_in(caught.classes[..at])
-    invariant every bin in bins {
-      bin.fish > 0 and is_size_of(bin, caught.classes[..at], yield)
-    }
-
-    invariant every done in caught.classes[..at] {
-      any bin in bins { is_in_size(done, yield, bin.low) }
-    }
-
-    invariant every j in 0..bins.size {
-      every i in 0..j { bins[i].low + 1000 <= bins[j].low }
-    }
-
-    invariant if at == 0 {
-      bins.is_empty()
-    } else {
-      bins.last()?.low == gutted_weight(caught.classes[at - 1].weight, yield) / 1000 * 1000
-    }
-
-    weight = (class.weight * yield + 500) / 1000
-    low = weight / size_width * size_width
-    prove weight == gutted_weight(class.weight, yield)
-    prove if at > 0 {
-      gutted_weight(caught.classes[at - 1].weight, yield) <= weight
-    }
-
-    prove if bins.last() is some(last) { last.low == low or last.low + 1000 <= low }
-    prove 0 <= weight * class.count <= 50_000 * class.count
-    prove total_grams <= 500_000_000_000
-    if bins.last()?.low != low { bins.push(Bin { low, fish: 0, grams: 0 }) }
-    edit bin = bins[bins.size - 1]
-    bin.fish += class.count
-    bin.grams += weight * class.count
-    total_grams += weight * class.count
-  }
-
-  Histogram { bins, total: Totals { fish: caught.fish, grams: total_grams } }
+  binning.histogram_at(caught, sale_size_width, yield)
 }

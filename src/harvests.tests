@@ -1,3 +1,5 @@
+import ./pens { Bin }
+
 // Makes a pen from (weight, count) pairs.
 fn pen_of(pairs: [(Int, Int)]) -> Pen {
   var pen = Pen()

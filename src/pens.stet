@@ -4,8 +4,9 @@ pub module
 
 must not panic
 
+import ./binning
 import ./shares { is_fair, share_of }
-import ./units { Count, Gain, Weight, max_fish }
+import ./units { Count, Gain, Weight, full_yield, max_fish }
 
 // `count` fish that each weigh `weight` grams.
 pub data Class { weight: Weight, count: Count }
@@ -408,35 +409,7 @@ pub fn histogram(pen: Pen, width: Weight) -> Histogram {
   claim result.bins.sum(bin => bin.fish) == result.total.fish
   claim result.bins.sum(bin => bin.grams) == result.total.grams
 
-  var bins = List<Bin>()
-  for at, class in pen.classes {
-    invariant every bin in bins { bin.fish >= 0 and bin.grams >= 0 }
-    invariant bins.sum(bin => bin.fish) == fish_in(pen.classes[..at])
-    invariant every bin in bins { bin.fish > 0 and is_bin_of(bin, pen.classes[..at], width) }
-    invariant every done in pen.classes[..at] {
-      any bin in bins { bin.low <= done.weight < bin.low + width }
-    }
-
-    invariant every j in 0..bins.size {
-      every i in 0..j { bins[i].low + width <= bins[j].low }
-    }
-
-    invariant if at == 0 {
-      bins.is_empty()
-    } else {
-      bins.last()?.low == pen.classes[at - 1].weight / width * width
-    }
-
-    low = class.weight / width * width
-    prove low % width == 0 and low <= class.weight < low + width
-    prove if bins.last() is some(last) { last.low == low or last.low + width <= low }
-    if bins.last()?.low != low { bins.push(Bin { low, fish: 0, grams: 0 }) }
-    edit bin = bins[bins.size - 1]
-    bin.fish += class.count
-    bin.grams += class.grams()
-  }
-
-  Histogram { bins, total: pen.totals() }
+  binning.histogram_at(pen, width, full_yield)
 }
 
 // Two parts have as many fish and as many grams between them as the whole.

@@ -4,6 +4,7 @@ pub module
 
 pub const max_fish = 10_000_000
 pub const max_weight = 50_000
+pub const full_yield = 1000
 
 pub type Count = Int where 1 <= it <= max_fish
 
@@ -17,7 +18,7 @@ pub type Gain = Int where 1 <= it <= 500_000_000_000
 pub type Load = Int where 1 <= it <= 500_000_000_000
 
 // Gutted weight, in thousandths of live weight.
-pub type Yield = Int where 1 <= it <= 1000
+pub type Yield = Int where 1 <= it <= full_yield
 
 // The most grams by which a fish in a batch differs from the batch's middle weight.
 pub type Spread = Int where 1 <= it < max_weight
