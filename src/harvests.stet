@@ -1,4 +1,4 @@
-// Which of a pen's fish go on the boat, and what sizes they're sold in.
+// Which of a pen's fish go on the boat, and which sale sizes they fall in.
 
 pub module
 

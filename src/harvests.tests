@@ -49,7 +49,7 @@ test "the largest pen fills the largest boat" {
     == Totals { fish: 9_999_999, grams: 499_999_950_000 }
 }
 
-test "each fish is rounded by itself, halves up, before it's sized" {
+test "each fish is rounded by itself, halves up, before it gets its sale size" {
   expect sale_sizes(pen_of([(1998, 3), (1999, 3), (2001, 1)]), 500) == Histogram {
     bins: [Bin { low: 0, fish: 3, grams: 2997 }, Bin { low: 1000, fish: 4, grams: 4001 }],
     total: Totals { fish: 7, grams: 6998 },
@@ -61,7 +61,7 @@ test "a fish that guts to nothing is still listed" {
     == Histogram { bins: [Bin { low: 0, fish: 2, grams: 0 }], total: Totals { fish: 2, grams: 0 } }
 }
 
-test "sizes with no fish are left out" {
-  sizes = sale_sizes(pen_of([(999, 1), (1000, 1), (50_000, 1)]), 1000)
-  expect sizes.bins.map(bin => bin.low) == [0, 1000, 50_000]
+test "sale sizes with no fish are left out" {
+  sale = sale_sizes(pen_of([(999, 1), (1000, 1), (50_000, 1)]), 1000)
+  expect sale.bins.map(bin => bin.low) == [0, 1000, 50_000]
 }

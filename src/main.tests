@@ -487,7 +487,7 @@ test "example: each pen's books, and the farm's" with scenarios {
   expect_run(input, CommandResult { stdout })
 }
 
-test "example: the new operations' refusals" with scenarios {
+test "example: an empty farm's books, and the refusals of harvest, plan and books" with scenarios {
   input = """
     books
     harvest a 1 1

@@ -1,5 +1,6 @@
-// Runs generated operations on a farm, and checks it against its books (P4), against itself before
-// each refusal (P5), and against a model that's written from the spec and shares no logic with it.
+// Runs generated operations on a farm, and checks it against a tally of the fish and grams that
+// came and went (P4), against itself before each refusal (P5), and against a model that's written
+// from the spec and shares no logic with it. The model is what checks the answers of `books`.
 
 import random
 import ./commands
@@ -291,10 +292,10 @@ fn check_steps(steps: [Step]) -> List<Answer> {
   answers
 }
 
-test "any steps match the model and the books" (steps: List<Step>) { _ = check_steps(steps) }
+test "any steps match the model and the tally" (steps: List<Step>) { _ = check_steps(steps) }
 
 // Random counts seldom land on a half. R3's rounding repeats once the count passes the sizes' sum.
-test "narrow batches match the model and the books, however they're rounded" {
+test "narrow batches match the model and the tally, however they're rounded" {
   for spread in 1..=8 {
     for count in 1..=(spread + 1).pow(2) {
       _ = check_steps([:stock(:a, 3, 99), :smolt(:a, count, 100, spread)])
@@ -302,7 +303,7 @@ test "narrow batches match the model and the books, however they're rounded" {
   }
 }
 
-test "the widest batch matches the model and the books" {
+test "the widest batch matches the model and the tally" {
   _ = check_steps([:smolt(:a, 9_950_000, 25_000, 24_999), :grow(:a, 5), :die(:a, 500)])
 }
 
@@ -331,7 +332,7 @@ fn draw_step(edit rng: random.Rng) -> Step {
 }
 
 // Generated lists are short, and seldom fill a pen.
-test "long runs match the model and the books, and meet every refusal of a well-formed call" {
+test "long runs match the model and the tally, and meet every refusal of a well-formed call" {
   var answers = List<Answer>()
   for seed in 0..20 {
     var rng = random.new(seed)
@@ -377,8 +378,8 @@ test "lines of text get the model's answers" (seed: u16) {
     expect printed == match answer {
       :ok(totals) => "ok {totals.fish} {totals.grams}\n"
       :shown(Histogram { bins, total }) => "{lines_of(bins)}total {total.fish} {total.grams}\n"
-      :sold(Harvest { gutted: sizes, live }) => lines_of(sizes.bins)
-        + "gutted {sizes.total.fish} {sizes.total.grams}\nok {live.fish} {live.grams}\n"
+      :sold(Harvest { gutted: sale, live }) => lines_of(sale.bins)
+        + "gutted {sale.total.fish} {sale.total.grams}\nok {live.fish} {live.grams}\n"
       :booked(sums) =>
         List.filled_by(7, i => "{book_words[i]} {sums[i].fish} {sums[i].grams}\n").join("")
       :refused(refusal) => "{refusal.word}"

@@ -272,7 +272,7 @@ pub spec fn gain_of(classes: [Class], gain: Int, class: Class) -> Int {
 }
 
 // R5: how many of a class's fish weigh `weight`, once they've gained `share` grams between them.
-pub spec fn spread_at(class: Class, share: Int, weight: Int) -> Int {
+pub spec fn class_grown_at(class: Class, share: Int, weight: Int) -> Int {
   lighter = class.weight + share / class.count
   with_one_more = share % class.count
   if weight == lighter {
@@ -286,7 +286,7 @@ pub spec fn spread_at(class: Class, share: Int, weight: Int) -> Int {
 
 // R5: how many fish weigh `weight`, once the classes have gained `gain` grams between them.
 pub spec fn grown_at(classes: [Class], gain: Int, weight: Int) -> Int {
-  classes.sum(class => spread_at(class, gain_of(classes, gain, class), weight))
+  classes.sum(class => class_grown_at(class, gain_of(classes, gain, class), weight))
 }
 
 // Whether every class can take its share of `gain`, with no fish going over 50,000 g.
@@ -307,7 +307,7 @@ pub proof fn even_growth_fits(classes: [Class], gain: Gain) {
 
 // A fish that grows to `weight` has gained less than a gram more or less than its exact share.
 pub proof fn each_fish_gains_fairly(classes: [Class], gain: Gain, class: Class, weight: Int) {
-  require classes.has(class), spread_at(class, gain_of(classes, gain, class), weight) > 0
+  require classes.has(class), class_grown_at(class, gain_of(classes, gain, class), weight) > 0
 
   claim is_fair(weight - class.weight, gain, class.weight, grams_in(classes))
 
@@ -353,8 +353,9 @@ pub fn grow(pen: Pen, gain: Gain) -> Pen? {
     invariant grown.fish == fish_in(pen.classes[..at])
     invariant grams_in(grown.classes) == grams_in(pen.classes[..at]) + portions[..at].sum()
     invariant every other: Int {
-      count_at(grown.classes, other)
-        == pen.classes[..at].sum(done => spread_at(done, gain_of(pen.classes, gain, done), other))
+      count_at(grown.classes, other) == pen.classes[..at].sum(
+        done => class_grown_at(done, gain_of(pen.classes, gain, done), other)
+      )
     }
 
     invariant every other: Int {
