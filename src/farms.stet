@@ -48,7 +48,7 @@ Farm is Equal
 
 // P13. It doesn't matter how the farms got there.
 pub proof fn equal_by_pens_and_books(a: Farm, b: Farm) {
-  claim (a == b) == (a.pens == b.pens and a.ledgers.has_same_amounts(b.ledgers))
+  claim (a == b) == (a.pens == b.pens and a.ledgers.agrees_on_every_pen(b.ledgers))
 }
 
 pub spec fn Farm.fish(self) -> Int { @pens.values().sum(pen => fish_in(pen.classes)) }

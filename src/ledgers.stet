@@ -23,44 +23,15 @@ pub data Books {
 
 pub type Account = stocked | gained | received | sent | dead | harvested
 
+const account_count = Account.all.size
+
 // An account is added up in Ints, which keeps a ledger small and booking quick. If it would
 // overflow, what it had moves to `set_aside`. That takes over 18 million operations each time.
-type Ledger { running: [Totals; 6], set_aside: List<(Account, Totals)> }
+type Ledger { running: [Totals; account_count], set_aside: List<(Account, Totals)> }
 
 // The whole farm has a ledger of its own, so reading its books doesn't have to visit every pen.
 pub type Ledgers { by_pen: Map<Text, Ledger>, whole: Ledger }
   claim is_sum_of(@whole, @by_pen)
-
-// Where a sum was set aside depends on the order of the operations, so only the sums count.
-Ledger is Equal {
-  fn equals(self, other: Self) -> Bool {
-    claim result == every account: Account { @agrees_with(other, account) }
-
-    Account.all.all(account => @has_same_sum(other, account))
-  }
-}
-
-// The whole farm's ledger follows from the pens'.
-Ledgers is Equal {
-  fn equals(self, other: Self) -> Bool {
-    claim result
-      == (every name: Text { @has(name) == other.has(name) } and @has_same_amounts(other))
-
-    prove every name, ledger in @by_pen {
-      every account: Account {
-        @amount(name, account, :fish) == ledger.amount(account, :fish)
-          and @amount(name, account, :grams) == ledger.amount(account, :grams)
-      }
-    }
-
-    @by_pen == other.by_pen
-  }
-}
-
-spec fn Ledger.agrees_with(self, other: Ledger, account: Account) -> Bool {
-  @amount(account, :fish) == other.amount(account, :fish)
-    and @amount(account, :grams) == other.amount(account, :grams)
-}
 
 spec fn is_sum_of(whole: Ledger, by_pen: Map<Text, Ledger>) -> Bool {
   opaque
@@ -78,6 +49,11 @@ pub type Measure = fish | grams
 
 pub spec fn Measure.pick(self, fish: Int, grams: Int) -> Int {
   if self is :fish { fish } else { grams }
+}
+
+// Whether an account adds to a pen or takes from it.
+spec fn Account.sign(self) -> Int {
+  if self is :stocked | :gained | :received { 1 } else { -1 }
 }
 
 pub spec fn Sum.value(self, measure: Measure) -> Int { measure.pick(@fish.value(), @grams.value()) }
@@ -127,16 +103,6 @@ pub spec fn Ledgers.amount(self, name: Str, account: Account, measure: Measure) 
 
   ledger = @by_pen.get(name) else return 0
   ledger.amount(account, measure)
-}
-
-pub spec fn Ledgers.has_same_amounts(self, other: Ledgers) -> Bool {
-  every name: Text {
-    every account: Account {
-      every measure: Measure {
-        @amount(name, account, measure) == other.amount(name, account, measure)
-      }
-    }
-  }
 }
 
 pub spec fn Ledgers.over_all_pens(self, account: Account, measure: Measure) -> Int {
@@ -207,22 +173,21 @@ internal fn Ledgers.record(edit self, name: Str, account: Account, amount: Total
   claim every pen: Text { @has(pen) == (pen == name or (old self).has(pen)) }
   claim @has_booked(old self, [(name, account)], amount.fish, amount.grams)
 
-  spec sign = if account is :stocked | :gained | :received { 1 } else { -1 }
-  spec fish = sign * amount.fish
-  spec grams = sign * amount.grams
-  claim every pen: Text {
-    @balance(pen, :fish) == (old self).balance(pen, :fish) + (if pen == name { fish } else { 0 })
-      and @balance(pen, :grams)
-        == (old self).balance(pen, :grams) + (if pen == name { grams } else { 0 })
+  claim every measure: Measure {
+    spec change = account.sign() * measure.pick(amount.fish, amount.grams)
+    every pen: Text {
+      @balance(pen, measure)
+        == (old self).balance(pen, measure) + (if pen == name { change } else { 0 })
+    }
   }
 
-  spec is_transfer = account is :received | :sent
-  claim @farm_balance(:fish)
-    == (old self).farm_balance(:fish) + (if is_transfer { 0 } else { fish })
-  claim @farm_balance(:grams)
-    == (old self).farm_balance(:grams) + (if is_transfer { 0 } else { grams })
-  claim @in_transit(:fish) == (old self).in_transit(:fish) - (if is_transfer { fish } else { 0 })
-  claim @in_transit(:grams) == (old self).in_transit(:grams) - (if is_transfer { grams } else { 0 })
+  // A transfer changes what's in transit, and any other account changes the farm's balance.
+  claim every measure: Measure {
+    spec change = account.sign() * measure.pick(amount.fish, amount.grams)
+    spec transferred = if account is :received | :sent { change } else { 0 }
+    @in_transit(measure) == (old self).in_transit(measure) - transferred
+      and @farm_balance(measure) == (old self).farm_balance(measure) + change - transferred
+  }
 
   @by_pen.get_or_insert(name, Ledger()).record(account, amount)
   @whole.record(account, amount)
@@ -234,7 +199,7 @@ internal fn Ledgers.of_pen(self, name: Str) -> Books { (@by_pen.get(name) else L
 internal fn Ledgers.of_farm(self) -> Books { @whole.books() }
 
 fn Ledger.new() -> Ledger {
-  Ledger { running: [Totals { fish: 0, grams: 0 }; 6], set_aside: [] }
+  Ledger { running: [Totals { fish: 0, grams: 0 }; account_count], set_aside: [] }
 }
 
 fn Ledger.record(edit self, account: Account, amount: Totals) {
@@ -290,8 +255,24 @@ fn Ledger.sum(self, account: Account) -> Sum {
   sum
 }
 
-fn Ledger.has_same_sum(self, other: Ledger, account: Account) -> Bool {
-  claim result == @agrees_with(other, account)
+fn Sum.of(amount: Totals) -> Sum {
+  Sum { fish: big.Integer.from_int(amount.fish), grams: big.Integer.from_int(amount.grams) }
+}
+
+fn Sum.plus(self, other: Sum) -> Sum {
+  Sum { fish: @fish.add(other.fish), grams: @grams.add(other.grams) }
+}
+
+fn Sum.minus(self, other: Sum) -> Sum {
+  Sum { fish: @fish.sub(other.fish), grams: @grams.sub(other.grams) }
+}
+
+// Equality (P13), from one account up to a whole farm's ledgers. Where a sum was set aside depends
+// on the order of the operations, so only the sums count.
+
+fn Ledger.equals_in_account(self, other: Ledger, account: Account) -> Bool {
+  claim result
+    == every measure: Measure { @amount(account, measure) == other.amount(account, measure) }
 
   // Nearly every ledger can be compared without making big numbers.
   if @set_aside.is_empty() and other.set_aside.is_empty() {
@@ -305,14 +286,42 @@ fn Ledger.has_same_sum(self, other: Ledger, account: Account) -> Bool {
   ours == theirs
 }
 
-fn Sum.of(amount: Totals) -> Sum {
-  Sum { fish: big.Integer.from_int(amount.fish), grams: big.Integer.from_int(amount.grams) }
+Ledger is Equal {
+  fn equals(self, other: Self) -> Bool {
+    claim result == every account: Account {
+      every measure: Measure { @amount(account, measure) == other.amount(account, measure) }
+    }
+
+    Account.all.all(account => @equals_in_account(other, account))
+  }
 }
 
-fn Sum.plus(self, other: Sum) -> Sum {
-  Sum { fish: @fish.add(other.fish), grams: @grams.add(other.grams) }
+// The whole farm's ledger follows from the pens', so it isn't compared.
+Ledgers is Equal {
+  fn equals(self, other: Self) -> Bool {
+    claim result
+      == (every name: Text { @has(name) == other.has(name) } and @agrees_on_every_pen(other))
+
+    // The claim goes by names, and the Map compares the ledgers that they stand for.
+    prove every name, ledger in @by_pen {
+      every account: Account {
+        every measure: Measure {
+          @amount(name, account, measure) == ledger.amount(account, measure)
+        }
+      }
+    }
+
+    @by_pen == other.by_pen
+  }
 }
 
-fn Sum.minus(self, other: Sum) -> Sum {
-  Sum { fish: @fish.sub(other.fish), grams: @grams.sub(other.grams) }
+// Each pen has the same sums in both. One that's absent counts as all zeros.
+pub spec fn Ledgers.agrees_on_every_pen(self, other: Ledgers) -> Bool {
+  every name: Text {
+    every account: Account {
+      every measure: Measure {
+        @amount(name, account, measure) == other.amount(name, account, measure)
+      }
+    }
+  }
 }
