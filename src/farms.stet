@@ -32,8 +32,8 @@ pub type Farm { pub readonly pens: Map<Text, Pen>, ledgers: Ledgers }
   claim every name: Text { @ledgers.has(name) == @pens.has(name) }
 
   // P4 and P7.
-  claim @ledgers.farm_balance(:fish) == @pens.values().sum(pen => fish_in(pen.classes))
-  claim @ledgers.farm_balance(:grams) == @pens.values().sum(pen => grams_in(pen.classes))
+  claim @ledgers.farm_balance(:fish) == fish_in_all(@pens)
+  claim @ledgers.farm_balance(:grams) == grams_in_all(@pens)
   claim every name: Text {
     if @pens.get(name) is some(pen) {
       @ledgers.balance(name, :fish) == fish_in(pen.classes)
@@ -51,9 +51,18 @@ pub proof fn equal_by_pens_and_books(a: Farm, b: Farm) {
   claim (a == b) == (a.pens == b.pens and a.ledgers.agrees_on_every_pen(b.ledgers))
 }
 
-pub spec fn Farm.fish(self) -> Int { @pens.values().sum(pen => fish_in(pen.classes)) }
+// These take the pens alone, for use where the farm's own claims aren't yet known to hold.
+spec fn fish_in_all(by_name: Map<Text, Pen>) -> Int {
+  by_name.values().sum(pen => fish_in(pen.classes))
+}
 
-pub spec fn Farm.grams(self) -> Int { @pens.values().sum(pen => grams_in(pen.classes)) }
+spec fn grams_in_all(by_name: Map<Text, Pen>) -> Int {
+  by_name.values().sum(pen => grams_in(pen.classes))
+}
+
+pub spec fn Farm.fish(self) -> Int { fish_in_all(@pens) }
+
+pub spec fn Farm.grams(self) -> Int { grams_in_all(@pens) }
 
 // The whole farm has this many more fish and grams than before. A loss is negative.
 pub spec fn Farm.totals_differ_by(self, before: Farm, fish: Int, grams: Int) -> Bool {
@@ -199,9 +208,7 @@ pub fn Farm.smolt(edit self, name: Str, count: Int, weight: Int, spread: Int) ->
   batch = batches.batch(fish, middle, grams_each_way) else fail :range
   joined = pens.combine(@pens.get(name) else Pen(), batch) else fail :limit
 
-  prove joined.fish == fish_in(@classes(name)) + count
-  prove due is none
-  @pens[name] = joined
+  put_pen(edit @pens, name, joined)
   added = batch.totals()
   @ledgers.record(name, :stocked, added)
   added
@@ -364,9 +371,7 @@ pub fn Farm.harvest(edit self, name: Str, load: Int, cut: Int, yield: Int) -> Ha
 
   (answer, remaining) = @work_out_harvest(name, load, cut, yield)
 
-  @pens[name] = remaining
-  prove @pens.values().sum(pen => fish_in(pen.classes)) == (old self).fish() - answer.live.fish
-  prove @pens.values().sum(pen => grams_in(pen.classes)) == (old self).grams() - answer.live.grams
+  put_pen(edit @pens, name, remaining)
   @ledgers.record(name, :harvested, answer.live)
   answer
 }
@@ -470,20 +475,29 @@ fn Farm.transfer(
 
   joined = pens.combine(@pens.get(destination) else Pen(), moved) else fail :limit
 
-  prove fish_in(joined.classes) == fish_in(@classes(destination)) + moved.fish
-  prove grams_in(joined.classes) == grams_in(@classes(destination)) + grams_in(moved.classes)
-  prove fish_in(remaining.classes) == fish_in(@classes(source)) - moved.fish
-  prove grams_in(remaining.classes) == grams_in(@classes(source)) - grams_in(moved.classes)
-  @pens[destination] = joined
-  prove @pens.values().sum(pen => fish_in(pen.classes)) == (old self).fish() + moved.fish
-  prove @pens.values().sum(pen => grams_in(pen.classes))
-    == (old self).grams() + grams_in(moved.classes)
-  prove @pens.get(source) == (old @pens).get(source)
-  @pens[source] = remaining
-  prove @pens.values().sum(pen => fish_in(pen.classes)) == (old self).fish()
-  prove @pens.values().sum(pen => grams_in(pen.classes)) == (old self).grams()
+  put_pen(edit @pens, destination, joined)
+  put_pen(edit @pens, source, remaining)
+
+  // The fish have only changed pens. Without this step, proving that the books balance is slow.
+  prove fish_in_all(@pens) == (old self).fish() and grams_in_all(@pens) == (old self).grams()
+
   totals = moved.totals()
   @ledgers.record(source, :sent, totals)
   @ledgers.record(destination, :received, totals)
   totals
+}
+
+// Creates or replaces a pen. Its claims let a caller's proof follow the farm's totals through that.
+fn put_pen(edit by_name: Map<Text, Pen>, name: Str, take pen: Pen) {
+  spec replaced = (old by_name).get(name) else Pen()
+  claim every other: Text {
+    other == name or by_name.get(other) == (old by_name).get(other)
+  }
+
+  claim fish_in_all(by_name)
+    == fish_in_all(old by_name) - fish_in(replaced.classes) + fish_in(pen.classes)
+  claim grams_in_all(by_name)
+    == grams_in_all(old by_name) - grams_in(replaced.classes) + grams_in(pen.classes)
+
+  by_name[name] = pen
 }
