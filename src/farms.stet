@@ -51,77 +51,6 @@ pub proof fn equal_by_pens_and_books(a: Farm, b: Farm) {
   claim (a == b) == (a.pens == b.pens and a.ledgers.agrees_on_every_pen(b.ledgers))
 }
 
-// These take the pens alone, for use where the farm's own claims aren't yet known to hold.
-spec fn fish_in_all(by_name: Map<Text, Pen>) -> Int {
-  by_name.values().sum(pen => fish_in(pen.classes))
-}
-
-spec fn grams_in_all(by_name: Map<Text, Pen>) -> Int {
-  by_name.values().sum(pen => grams_in(pen.classes))
-}
-
-pub spec fn Farm.fish(self) -> Int { fish_in_all(@pens) }
-
-pub spec fn Farm.grams(self) -> Int { grams_in_all(@pens) }
-
-// The whole farm has this many more fish and grams than before. A loss is negative.
-pub spec fn Farm.totals_differ_by(self, before: Farm, fish: Int, grams: Int) -> Bool {
-  @fish() == before.fish() + fish and @grams() == before.grams() + grams
-}
-
-// A pen that's absent has no classes.
-pub spec fn Farm.classes(self, name: Str) -> [Class] {
-  pen = @pens.get(name) else return []
-  pen.classes
-}
-
-pub spec fn Farm.count_at(self, name: Str, weight: Int) -> Int { count_at(@classes(name), weight) }
-
-// The pen is there (R2), with this many more fish and grams than before. A loss is negative.
-pub spec fn Farm.has_gained(self, before: Farm, name: Str, fish: Int, grams: Int) -> Bool {
-  @pens.has(name)
-    and fish_in(@classes(name)) == fish_in(before.classes(name)) + fish
-    and grams_in(@classes(name)) == grams_in(before.classes(name)) + grams
-}
-
-// No other pen was changed, created or removed.
-pub spec fn Farm.differs_only_in(self, before: Farm, names: [Str]) -> Bool {
-  every other: Text {
-    names.has(other) or @pens.get(other) == before.pens.get(other)
-  }
-}
-
-// Just `moved` went from the source to the destination, and no fish changed its weight.
-pub spec fn Farm.has_transferred(
-  self,
-  before: Farm,
-  source: Str,
-  destination: Str,
-  moved: Totals,
-) -> Bool {
-  @has_gained(before, source, -moved.fish, -moved.grams)
-    and @has_gained(before, destination, moved.fish, moved.grams)
-    and @differs_only_in(before, [source, destination])
-    and @ledgers.has_booked(
-      before.ledgers,
-      [(source, :sent), (destination, :received)],
-      moved.fish,
-      moved.grams,
-    )
-    and every weight: Int {
-      @count_at(source, weight) + @count_at(destination, weight)
-        == before.count_at(source, weight) + before.count_at(destination, weight)
-    }
-}
-
-// Each weight in the pen has lost its share of `count` fish (R4).
-pub spec fn Farm.has_thinned(self, before: Farm, name: Str, count: Int) -> Bool {
-  every weight: Int {
-    @count_at(name, weight)
-      == before.count_at(name, weight) - pens.taken_at(before.classes(name), count, weight)
-  }
-}
-
 pub fn is_name(name: Str) -> Bool {
   claim result == refusals.is_valid_name(name)
 
@@ -133,6 +62,8 @@ pub fn Farm.new() -> Farm {
 
   Farm { pens: Map(), ledgers: Ledgers() }
 }
+
+// The operations that edit the farm.
 
 // Adds `count` fish of `weight` grams each, and returns what was added.
 pub fn Farm.stock(edit self, name: Str, count: Int, weight: Int) -> Totals fails Refusal {
@@ -270,19 +201,6 @@ pub fn Farm.die(edit self, name: Str, count: Int) -> Totals fails Refusal {
   dead
 }
 
-// Returns a pen's histogram, in bins that are `width` grams wide.
-pub fn Farm.show(self, name: Str, width: Int) -> Histogram fails Refusal {
-  spec due = refusals.of_show(self, name, width)
-  claim if due is some(refusal) { fails refusal } else { succeeds }
-  claim if succeeds { pens.is_histogram_of(result, @classes(name), width) }
-
-  if not is_name(name) { fail :malformed }
-  grams = Weight.of(width) else fail :range
-  pen = @pens.get(name) else fail :no_pen
-
-  pens.histogram(pen, grams)
-}
-
 // Transfers `count` fish from across a pen's classes, and returns what was transferred.
 pub fn Farm.move(edit self, source: Str, destination: Str, count: Int) -> Totals fails Refusal {
   spec due = refusals.of_move(old self, source, destination, count)
@@ -376,6 +294,21 @@ pub fn Farm.harvest(edit self, name: Str, load: Int, cut: Int, yield: Int) -> Ha
   answer
 }
 
+// The operations that only read.
+
+// Returns a pen's histogram, in bins that are `width` grams wide.
+pub fn Farm.show(self, name: Str, width: Int) -> Histogram fails Refusal {
+  spec due = refusals.of_show(self, name, width)
+  claim if due is some(refusal) { fails refusal } else { succeeds }
+  claim if succeeds { pens.is_histogram_of(result, @classes(name), width) }
+
+  if not is_name(name) { fail :malformed }
+  grams = Weight.of(width) else fail :range
+  pen = @pens.get(name) else fail :no_pen
+
+  pens.histogram(pen, grams)
+}
+
 // Gives the answer or the refusal that `harvest` would.
 pub fn Farm.plan(self, name: Str, load: Int, cut: Int, yield: Int) -> Harvest fails Refusal {
   spec due = refusals.of_harvest(self, name, load, cut, yield)
@@ -426,6 +359,8 @@ pub fn Farm.all_books(self) -> Books {
 
   @ledgers.of_farm()
 }
+
+// Steps that several operations share.
 
 // Returns a harvest's answer, and the pen that it would leave.
 fn Farm.work_out_harvest(self, name: Str, load: Int, cut: Int, yield: Int) -> (Harvest, Pen)
@@ -500,4 +435,77 @@ fn put_pen(edit by_name: Map<Text, Pen>, name: Str, take pen: Pen) {
     == grams_in_all(old by_name) - grams_in(replaced.classes) + grams_in(pen.classes)
 
   by_name[name] = pen
+}
+
+// The terms that the claims use.
+
+// These take the pens alone, for use where the farm's own claims aren't yet known to hold.
+spec fn fish_in_all(by_name: Map<Text, Pen>) -> Int {
+  by_name.values().sum(pen => fish_in(pen.classes))
+}
+
+spec fn grams_in_all(by_name: Map<Text, Pen>) -> Int {
+  by_name.values().sum(pen => grams_in(pen.classes))
+}
+
+pub spec fn Farm.fish(self) -> Int { fish_in_all(@pens) }
+
+pub spec fn Farm.grams(self) -> Int { grams_in_all(@pens) }
+
+// The whole farm has this many more fish and grams than before. A loss is negative.
+pub spec fn Farm.totals_differ_by(self, before: Farm, fish: Int, grams: Int) -> Bool {
+  @fish() == before.fish() + fish and @grams() == before.grams() + grams
+}
+
+// A pen that's absent has no classes.
+pub spec fn Farm.classes(self, name: Str) -> [Class] {
+  pen = @pens.get(name) else return []
+  pen.classes
+}
+
+pub spec fn Farm.count_at(self, name: Str, weight: Int) -> Int { count_at(@classes(name), weight) }
+
+// The pen is there (R2), with this many more fish and grams than before. A loss is negative.
+pub spec fn Farm.has_gained(self, before: Farm, name: Str, fish: Int, grams: Int) -> Bool {
+  @pens.has(name)
+    and fish_in(@classes(name)) == fish_in(before.classes(name)) + fish
+    and grams_in(@classes(name)) == grams_in(before.classes(name)) + grams
+}
+
+// No other pen was changed, created or removed.
+pub spec fn Farm.differs_only_in(self, before: Farm, names: [Str]) -> Bool {
+  every other: Text {
+    names.has(other) or @pens.get(other) == before.pens.get(other)
+  }
+}
+
+// Just `moved` went from the source to the destination, and no fish changed its weight.
+pub spec fn Farm.has_transferred(
+  self,
+  before: Farm,
+  source: Str,
+  destination: Str,
+  moved: Totals,
+) -> Bool {
+  @has_gained(before, source, -moved.fish, -moved.grams)
+    and @has_gained(before, destination, moved.fish, moved.grams)
+    and @differs_only_in(before, [source, destination])
+    and @ledgers.has_booked(
+      before.ledgers,
+      [(source, :sent), (destination, :received)],
+      moved.fish,
+      moved.grams,
+    )
+    and every weight: Int {
+      @count_at(source, weight) + @count_at(destination, weight)
+        == before.count_at(source, weight) + before.count_at(destination, weight)
+    }
+}
+
+// Each weight in the pen has lost its share of `count` fish (R4).
+pub spec fn Farm.has_thinned(self, before: Farm, name: Str, count: Int) -> Bool {
+  every weight: Int {
+    @count_at(name, weight)
+      == before.count_at(name, weight) - pens.taken_at(before.classes(name), count, weight)
+  }
 }
