@@ -1,11 +1,21 @@
 // The driver: runs each line of standard input as an operation on one farm.
 
+part input
+
 import error
 import io
 import streams
 import system
 import ./commands
 import ./farms { Farm }
+import ./refusals { Refusal }
+
+table Exit       | code: u8 {
+  all_answered   | 0
+  some_refused   | 1
+  usage          | 2
+  stream_problem | 3
+}
 
 fn main() -> u8 {
   // The driver never waits for input while an answer is unwritten or lost.
@@ -19,57 +29,28 @@ fn main() -> u8 {
   // Nothing is read until both outputs have been compared with the input.
   claim before io.Reader.next(_) { find_output_that_is_input returned none }
 
-  if not Env.args().is_empty() { return io.report(2, "usage") }
+  if not Env.args().is_empty() { return io.report(Exit.usage.code, "usage") }
   if find_output_that_is_input() is some(output) {
-    return io.report(3, "not run: standard input is the same file as {output}")
+    return io.report(
+      Exit.stream_problem.code,
+      "not run: standard input is the same file as {output}",
+    )
   }
 
   var was_any_refused = false
   io.with_stdout(print => { was_any_refused = run_input(print) }) catch e {
-    return io.report(3, "stopped early: {e}")
+    return io.report(Exit.stream_problem.code, "stopped early: {e}")
   }
 
-  if was_any_refused { 1 } else { 0 }
-}
-
-// Names an output that goes to the file that's being read, where it would be read back as input.
-fn find_output_that_is_input() -> LogLine? {
-  input = try regular_file("/dev/stdin")
-  if regular_file("/dev/stdout") is some(file) and file.is_same_file(input) {
-    return "standard output"
-  }
-
-  if regular_file("/dev/stderr") is some(file) and file.is_same_file(input) {
-    return "standard error"
-  }
-
-  none
-}
-
-// Returns none for any other kind of stream, and if the system won't say what it is.
-fn regular_file(stream: Path) -> io.Stat? {
-  stat = try (io.stat(stream) catch _ { none })
-  if stat.kind is :file { stat } else { none }
+  if was_any_refused { Exit.some_refused.code } else { Exit.all_answered.code }
 }
 
 // Answers each line as it arrives, and returns whether any was refused.
 fn run_input(print: fn([u8]) fails io.Error) -> Bool {
-  var farm = Farm(), was_any_refused = false
-
-  // A file is read only to the size that it has now, which may be partway through a line. One that
-  // can't be opened again, for want of a descriptor, is still read like a pipe.
-  redirected = io.open_stdin() catch _ { none }
-  var input = if redirected is some(file) { file.reader() } else { io.stdin() }
-  var lines = streams.LineReader(system.no_limit)
-  while lines.next(() => flush_and_read(edit input)) {
-    line = lines.line_with_ending()
-    if not line.ends_with("\n") and has_grown(redirected, input) {
-      fail error.other("line {lines.number} was still being written, so it was not run")
-    }
-
-    answer = commands.run(edit farm, without_ending(line)) catch refusal {
-      print("error {refusal.word}\n")
-      io.print_error("line {lines.number}: {refusal.word}")
+  var farm = Farm(), input = Input.open(), was_any_refused = false
+  while input.next_line() {
+    answer = commands.run(edit farm, input.line()) catch refusal {
+      report_refusal(refusal, input.line_number(), print)
       was_any_refused = true
       continue
     }
@@ -80,18 +61,7 @@ fn run_input(print: fn([u8]) fails io.Error) -> Bool {
   was_any_refused
 }
 
-// A read flushes by itself, but would go on to wait even if that failed.
-fn flush_and_read(edit input: io.Reader) -> List<u8>? {
-  if Stdout.flush() is :failed(reason) { fail io.Error { path: "standard output", reason } }
-  input.next()
-}
-
-// Whether standard input is a file that's now longer than what `input` will read of it.
-fn has_grown(redirected: io.File?, input: io.Reader) -> Bool {
-  redirected is some(file) and input.size() is some(at_start) and file.size() > at_start
-}
-
-// A CR is part of the ending only if an LF follows it.
-fn without_ending(line: [u8]) -> [u8] {
-  line.strip_suffix("\r\n") else line.strip_suffix("\n") else line
+fn report_refusal(refusal: Refusal, line_number: Int, print: fn([u8]) fails io.Error) {
+  print("error {refusal.word}\n")
+  io.print_error("line {line_number}: {refusal.word}")
 }
