@@ -1,11 +1,5 @@
+import ./helpers { pen_of }
 import ./pens { Bin }
-
-// Makes a pen from (weight, count) pairs.
-fn pen_of(pairs: [(Int, Int)]) -> Pen {
-  var pen = Pen()
-  for (weight, count) in pairs { expect pen.stock(count, weight) }
-  pen
-}
 
 test "a boatload is the largest catch that fits, of the fish at the cut or above" {
   pen = pen_of([(2000, 4), (4000, 5), (5000, 3), (6000, 2)])

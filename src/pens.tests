@@ -1,9 +1,4 @@
-// Makes a pen from (weight, count) pairs.
-fn pen_of(pairs: [(Int, Int)]) -> Pen {
-  var pen = Pen()
-  for (weight, count) in pairs { expect pen.stock(count, weight) }
-  pen
-}
+import ./helpers { pen_of }
 
 fn Pen.pairs(self) -> List<(Int, Int)> {
   @classes.map(class => (Int(class.weight), Int(class.count)))
