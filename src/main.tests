@@ -1,4 +1,5 @@
-// These tests run the real main on a simulated machine.
+// The driver's arguments and streams, on a simulated machine. The tests in examples/ run whole
+// inputs through `expect_run`, with a file for each subject.
 
 import file_details
 import system { FakeDisk, FakeStdin, FakeStdout }
@@ -7,32 +8,8 @@ import ./units { Count, Weight }
 
 fn with_driver(scene: fn()) { scenarios.run(main, autostart: false, scene) }
 
-fn expect_run(input: Str, expected: CommandResult) {
+pub fn expect_run(input: Str, expected: CommandResult) {
   with_driver(() => { expect run_command("", input: input) == expected })
-}
-
-test "lines end in LF or CRLF, and blank ones are counted" with scenarios {
-  expect_run("\r\nstock a 1 2\r\n \t\n\nshow b 1 \r\nshow a 1\r\n", CommandResult {
-    exit_code: 1,
-    stdout: "ok 1 2\nerror no-pen\n2 1 2\ntotal 1 2\n",
-    stderr: "line 5: no-pen\n",
-  })
-}
-
-test "a CR with no LF after it is part of a field" with scenarios {
-  expect_run(each("stock a 1 2\r", "stock a 1 2\r\r\n"), CommandResult {
-    exit_code: 1,
-    stdout: "error malformed\n",
-    stderr: "line 1: malformed\n",
-  })
-}
-
-test "a byte-order mark is part of the first field" with scenarios {
-  expect_run("\u{feff}stock a 1 2\n", CommandResult {
-    exit_code: 1,
-    stdout: "error unknown-op\n",
-    stderr: "line 1: unknown-op\n",
-  })
 }
 
 test "any argument prints usage, and nothing runs" with scenarios {
@@ -215,60 +192,6 @@ test "example: deaths empty a pen" with scenarios {
   expect_run(input, CommandResult { exit_code: 1, stdout, stderr })
 }
 
-test "example: a pen's limits on fish and weight" with scenarios {
-  input = "stock a 10000000 100\nstock b 1 50000\nmerge b a\ngrow b 1\nshow b 1000\n"
-  stdout = """
-    ok 10000000 1000000000
-    ok 1 50000
-    error limit
-    error limit
-    50000 1 50000
-    total 1 50000
-
-    """
-  stderr = "line 3: limit\nline 4: limit\n"
-  expect_run(input, CommandResult { exit_code: 1, stdout, stderr })
-}
-
-test "example: refusals don't stop the run" with scenarios {
-  input = """
-    feed a 1
-    stock a 5
-    stock a 5 1.5
-    stock a 0 100
-    show a 100
-    stock a 1 100
-    move a a 1
-    move a b 2
-    show b 1
-
-    """
-  stdout = """
-    error unknown-op
-    error missing
-    error malformed
-    error range
-    error no-pen
-    ok 1 100
-    error same-pen
-    error too-few
-    error no-pen
-
-    """
-  stderr = """
-    line 1: unknown-op
-    line 2: missing
-    line 3: malformed
-    line 4: range
-    line 5: no-pen
-    line 7: same-pen
-    line 8: too-few
-    line 9: no-pen
-
-    """
-  expect_run(input, CommandResult { exit_code: 1, stdout, stderr })
-}
-
 test "example: growth whose products exceed 64 bits" with scenarios {
   input = "stock a 5000000 10000\nstock a 5000000 30000\ngrow a 100000000000\nshow a 10000\n"
   stdout = """
@@ -280,12 +203,6 @@ test "example: growth whose products exceed 64 bits" with scenarios {
     total 10000000 300000000000
 
     """
-  expect_run(input, CommandResult { stdout })
-}
-
-test "example: no input" with scenarios {
-  input = ""
-  stdout = ""
   expect_run(input, CommandResult { stdout })
 }
 
@@ -539,59 +456,6 @@ test "example: an empty farm's books, and the refusals of harvest, plan and book
     line 11: no-pen
     line 12: malformed
     line 13: malformed
-
-    """
-  expect_run(input, CommandResult { exit_code: 1, stdout, stderr })
-}
-
-test "example: a refusal is never booked" with scenarios {
-  input = """
-    stock a 10000000 100
-    stock b 1 50000
-    merge b a
-    stock a 1 1
-    grow b 1
-    die b 2
-    move b c 2
-    books c
-    grade a c 101
-    books c
-    books
-
-    """
-  stdout = """
-    ok 10000000 1000000000
-    ok 1 50000
-    error limit
-    error limit
-    error limit
-    error too-few
-    error too-few
-    error no-pen
-    ok 0 0
-    stocked 0 0
-    gained 0 0
-    in 0 0
-    out 0 0
-    dead 0 0
-    harvested 0 0
-    total 0 0
-    stocked 10000001 1000050000
-    gained 0 0
-    in 0 0
-    out 0 0
-    dead 0 0
-    harvested 0 0
-    total 10000001 1000050000
-
-    """
-  stderr = """
-    line 3: limit
-    line 4: limit
-    line 5: limit
-    line 6: too-few
-    line 7: too-few
-    line 8: no-pen
 
     """
   expect_run(input, CommandResult { exit_code: 1, stdout, stderr })
@@ -957,27 +821,6 @@ test "example: small gains can round in one fish's favor each time" with scenari
 
     """
   expect_run(input, CommandResult { stdout })
-}
-
-test "example: a last line with no ending runs if nothing more was written" with scenarios {
-  input = "stock a 2 100\r\nstock b 1000 45"
-  stdout = "ok 2 200\nok 1000 45000\n"
-  expect_run(input, CommandResult { stdout })
-}
-
-test "example: the driver's own answers and messages aren't operations" with scenarios {
-  input = "stock a 1 1\nok 1 1\nerror unknown-op\nline 3: unknown-op\nshow a 1"
-  stdout = """
-    ok 1 1
-    error unknown-op
-    error unknown-op
-    error unknown-op
-    1 1 1
-    total 1 1
-
-    """
-  stderr = "line 2: unknown-op\nline 3: unknown-op\nline 4: unknown-op\n"
-  expect_run(input, CommandResult { exit_code: 1, stdout, stderr })
 }
 
 test "example: a batch is answered and booked as what its fish weigh" with scenarios {
