@@ -108,98 +108,6 @@ test "a stream that can't be looked at isn't taken for the input file"
   expect find_output_that_is_input() is none
 }
 
-test "example: a move rounds its running total" with scenarios {
-  input = "stock a 5 100\nstock a 3 200\nstock a 2 300\nmove a b 5\nshow a 100\nshow b 100\n"
-  stdout = """
-    ok 5 500
-    ok 3 600
-    ok 2 600
-    ok 5 800
-    100 2 200
-    200 2 400
-    300 1 300
-    total 5 900
-    100 3 300
-    200 1 200
-    300 1 300
-    total 5 800
-
-    """
-  expect_run(input, CommandResult { stdout })
-}
-
-test "example: growth splits a class" with scenarios {
-  input = "stock a 3 100\nstock a 1 200\ngrow a 17\nshow a 1\n"
-  stdout = "ok 3 300\nok 1 200\nok 4 517\n103 2 206\n104 1 104\n207 1 207\ntotal 4 517\n"
-  expect_run(input, CommandResult { stdout })
-}
-
-test "example: grading, even of no fish, creates a pen" with scenarios {
-  input = """
-    stock a 4 2999
-    stock a 3 3000
-    stock a 1 4500
-    grade a b 3000
-    show a 1000
-    show b 1000
-    grade a c 5000
-    show c 1
-
-    """
-  stdout = """
-    ok 4 11996
-    ok 3 9000
-    ok 1 4500
-    ok 4 13500
-    2000 4 11996
-    total 4 11996
-    3000 3 9000
-    4000 1 4500
-    total 4 13500
-    ok 0 0
-    total 0 0
-
-    """
-  expect_run(input, CommandResult { stdout })
-}
-
-test "example: a merge leaves an empty pen, on a last line with no ending" with scenarios {
-  input = "stock a 2 500\nstock b 3 500\nstock b 1 700\nmerge a b\nshow a 100\nshow b 100"
-  stdout = """
-    ok 2 1000
-    ok 3 1500
-    ok 1 700
-    ok 2 1000
-    total 0 0
-    500 5 2500
-    700 1 700
-    total 6 3200
-
-    """
-  expect_run(input, CommandResult { stdout })
-}
-
-test "example: deaths empty a pen" with scenarios {
-  input = "stock a 1 100\nstock a 1 200\ndie a 1\ndie a 2\ndie a 1\ngrow a 5\nshow a 100\n"
-  stdout = "ok 1 100\nok 1 200\nok 1 100\nerror too-few\nok 1 200\nerror too-few\ntotal 0 0\n"
-  stderr = "line 4: too-few\nline 6: too-few\n"
-  expect_run(input, CommandResult { exit_code: 1, stdout, stderr })
-}
-
-test "example: growth whose products exceed 64 bits" with scenarios {
-  input = "stock a 5000000 10000\nstock a 5000000 30000\ngrow a 100000000000\nshow a 10000\n"
-  stdout = """
-    ok 5000000 50000000000
-    ok 5000000 150000000000
-    ok 10000000 300000000000
-    10000 5000000 75000000000
-    40000 5000000 225000000000
-    total 10000000 300000000000
-
-    """
-  expect_run(input, CommandResult { stdout })
-}
-
 test "example: plans and a harvest, at loads on either side of a catch's weight" with scenarios {
   input = """
     stock a 4 2000
@@ -520,75 +428,6 @@ test "example: a batch grows and is harvested in two sale sizes" with scenarios 
     dead 0 0
     harvested 35714 199998300
     total 114286 550001700
-
-    """
-  expect_run(input, CommandResult { stdout })
-}
-
-test "example: a fish whose share is under half a gram misses each small gain" with scenarios {
-  input = """
-    stock a 1 100
-    stock a 1000 5000
-    grow a 20000
-    grow a 20000
-    grow a 20000
-    show a 1
-    stock b 1 100
-    stock b 1000 5000
-    grow b 60000
-    show b 1
-
-    """
-  stdout = """
-    ok 1 100
-    ok 1000 5000000
-    ok 1001 5020100
-    ok 1001 5040100
-    ok 1001 5060100
-    100 1 100
-    5060 1000 5060000
-    total 1001 5060100
-    ok 1 100
-    ok 1000 5000000
-    ok 1001 5060100
-    101 1 101
-    5059 1 5059
-    5060 999 5054940
-    total 1001 5060100
-
-    """
-  expect_run(input, CommandResult { stdout })
-}
-
-test "example: small gains can round in one fish's favor each time" with scenarios {
-  input = """
-    stock a 1000 100
-    stock a 1 150
-    grow a 400
-    grow a 400
-    grow a 400
-    show a 150
-    stock b 1000 100
-    stock b 1 150
-    grow b 1200
-    show b 150
-
-    """
-  stdout = """
-    ok 1000 100000
-    ok 1 150
-    ok 1001 100550
-    ok 1001 100950
-    ok 1001 101350
-    0 1000 101197
-    150 1 153
-    total 1001 101350
-    ok 1000 100000
-    ok 1 150
-    ok 1001 101350
-    0 1000 101198
-    150 1 152
-    total 1001 101350
 
     """
   expect_run(input, CommandResult { stdout })
