@@ -91,3 +91,41 @@ test "small gains can round in one fish's favor each time" with scenarios {
     """
   expect_run(input, CommandResult { stdout })
 }
+
+test "growth joins classes, and stops at 50,000 g" with scenarios {
+  input = """
+    stock a 2 100
+    stock a 1 101
+    grow a 1
+    show a 1
+    stock b 2 49999
+    grow b 3
+    grow b 1
+    show b 50000
+    stock c 2 49999
+    grow c 2
+    show c 50000
+
+    """
+  stdout = """
+    ok 2 200
+    ok 1 101
+    ok 3 302
+    100 1 100
+    101 2 202
+    total 3 302
+    ok 2 99998
+    error limit
+    ok 2 99999
+    0 1 49999
+    50000 1 50000
+    total 2 99999
+    ok 2 99998
+    ok 2 100000
+    50000 2 100000
+    total 2 100000
+
+    """
+  stderr = "line 6: limit\n"
+  expect_run(input, CommandResult { exit_code: 1, stdout, stderr })
+}

@@ -263,3 +263,66 @@ test "an empty farm's books, and the refusals of harvest, plan and books" with s
     """
   expect_run(input, CommandResult { exit_code: 1, stdout, stderr })
 }
+
+test "one more gram of load can change which fish are caught" with scenarios {
+  input = """
+    stock a 1 1000
+    stock a 1 3000
+    stock a 1 5000
+    plan a 5999 1 1000
+    harvest a 6000 1 1000
+    show a 1000
+
+    """
+  stdout = """
+    ok 1 1000
+    ok 1 3000
+    ok 1 5000
+    3000 1 3000
+    gutted 1 3000
+    ok 1 3000
+    1000 1 1000
+    5000 1 5000
+    gutted 2 6000
+    ok 2 6000
+    3000 1 3000
+    total 1 3000
+
+    """
+  expect_run(input, CommandResult { stdout })
+}
+
+test "sale sizes are the histogram's bins at full yield, and one bin at the least" with scenarios {
+  input = """
+    stock a 2 499
+    stock a 3 500
+    stock a 1 999
+    stock a 1 1000
+    stock a 1 50000
+    show a 1000
+    plan a 60000 1 1000
+    plan a 60000 1 1
+
+    """
+  stdout = """
+    ok 2 998
+    ok 3 1500
+    ok 1 999
+    ok 1 1000
+    ok 1 50000
+    0 6 3497
+    1000 1 1000
+    50000 1 50000
+    total 8 54497
+    0 6 3497
+    1000 1 1000
+    50000 1 50000
+    gutted 8 54497
+    ok 8 54497
+    0 8 55
+    gutted 8 55
+    ok 8 54497
+
+    """
+  expect_run(input, CommandResult { stdout })
+}

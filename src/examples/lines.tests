@@ -53,3 +53,51 @@ test "the driver's own answers and messages aren't operations" with scenarios {
   stderr = "line 2: unknown-op\nline 3: unknown-op\nline 4: unknown-op\n"
   expect_run(input, CommandResult { exit_code: 1, stdout, stderr })
 }
+
+test "a name is case-sensitive text of up to 32 characters" with scenarios {
+  input = """
+    stock a 1 10
+    stock A 2 20
+    stock 007 3 30
+    show 7 1
+    stock xxxxxxxxxxxxxxxxxxxxxxxxxxxxxxxx 4 40
+    stock xxxxxxxxxxxxxxxxxxxxxxxxxxxxxxxxx 4 40
+    merge A N-1_b
+    show a 100
+    show N-1_b 100
+
+    """
+  stdout = """
+    ok 1 10
+    ok 2 40
+    ok 3 90
+    error no-pen
+    ok 4 160
+    error malformed
+    ok 2 40
+    0 1 10
+    total 1 10
+    0 2 40
+    total 2 40
+
+    """
+  stderr = "line 4: no-pen\nline 6: malformed\n"
+  expect_run(input, CommandResult { exit_code: 1, stdout, stderr })
+}
+
+test "blanks and leading zeros are ignored, but capitals, signs and a lone CR aren't"
+    with scenarios {
+  input = "\r\n \t\n\t stock \ta  0000000000000000000000002\t0150 \t\r\n"
+    + "\nshow a 0100\nSTOCK a 1 1\ndie a +1\ndie a 1\r"
+  stdout = """
+    ok 2 300
+    100 2 300
+    total 2 300
+    error unknown-op
+    error malformed
+    error malformed
+
+    """
+  stderr = "line 6: unknown-op\nline 7: malformed\nline 8: malformed\n"
+  expect_run(input, CommandResult { exit_code: 1, stdout, stderr })
+}

@@ -67,3 +67,81 @@ test "a merge leaves an empty pen, on a last line with no ending" with scenarios
     """
   expect_run(input, CommandResult { stdout })
 }
+
+test "transfers from an absent pen, to the same pen and from an empty one" with scenarios {
+  input = """
+    merge a a
+    grade a a 0
+    stock a 1 100
+    merge a a
+    grade a a 1
+    move a a 2
+    die a 1
+    merge a b
+    show b 1
+    move b c 1
+    show c 1
+
+    """
+  stdout = """
+    error no-pen
+    error range
+    ok 1 100
+    error same-pen
+    error same-pen
+    error same-pen
+    ok 1 100
+    ok 0 0
+    total 0 0
+    error too-few
+    error no-pen
+
+    """
+  stderr = """
+    line 1: no-pen
+    line 2: range
+    line 4: same-pen
+    line 5: same-pen
+    line 6: same-pen
+    line 10: too-few
+    line 11: no-pen
+
+    """
+  expect_run(input, CommandResult { exit_code: 1, stdout, stderr })
+}
+
+test "transfers fill a pen to its limit and no further" with scenarios {
+  input = """
+    stock a 9999999 100
+    stock b 2 200
+    stock b 1 300
+    move b a 2
+    grade b a 200
+    grade b a 300
+    grade b a 300
+    move b a 3
+    move b a 1
+    show a 100
+    show b 100
+
+    """
+  stdout = """
+    ok 9999999 999999900
+    ok 2 400
+    ok 1 300
+    error limit
+    error limit
+    ok 1 300
+    ok 0 0
+    error too-few
+    error limit
+    100 9999999 999999900
+    300 1 300
+    total 10000000 1000000200
+    200 2 400
+    total 2 400
+
+    """
+  stderr = "line 4: limit\nline 5: limit\nline 8: too-few\nline 9: limit\n"
+  expect_run(input, CommandResult { exit_code: 1, stdout, stderr })
+}
