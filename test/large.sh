@@ -1,14 +1,14 @@
 #!/bin/sh
 # Runs the largest pen, many pens, long lines and huge sums through the built program, $PROGRAM.
 set -eu
+. "$(dirname "$0")/helpers.sh"
 
-# check EXIT_CODE LAST_LINES reads the program's input from standard input.
-check() {
-  printf '%b' "$2" > expected
-  code=0
-  "$PROGRAM" > out 2> err || code=$?
-  tail -n "$(($(wc -l < expected)))" out | diff expected -
-  [ "$code" = "$1" ] || { echo "expected exit $1, but got $code"; exit 1; }
+# expect_last_lines EXIT_CODE LAST_LINES reads the program's input from standard input.
+expect_last_lines() {
+  record_exit "$PROGRAM" > out 2> err
+  tail -n "$(($(printf '%b' "$2" | wc -l)))" out > last_lines
+  expect_file last_lines "$2"
+  expect_exit "$1"
 }
 
 # The operations, on a full pen that has every weight.
@@ -16,7 +16,7 @@ check() {
   seq 50000 -1 1 | sed 's/^/stock a 200 /'
   printf '%s\n' 'show a 1' 'stock a 1 1' 'move a b 5000000' 'merge b a' 'grow a 10000000' \
     'grade a b 25001' 'grow a 62502500000' 'merge b a' 'die a 5000000' 'show a 50000'
-} | check 1 '50000 200 10000000
+} | expect_last_lines 1 '50000 200 10000000
 total 10000000 250005000000
 error limit
 ok 5000000 125002500000
@@ -34,7 +34,7 @@ total 5000000 156253750000
 {
   seq 50000 | sed 's/^/stock a 200 /'
   printf '%s\n' 'plan a 123456789012 1 19' 'harvest a 123456789012 1 19' 'books a'
-} | check 0 '0 4938172 2345681082
+} | expect_last_lines 0 '0 4938172 2345681082
 gutted 4938172 2345681082
 ok 4938172 123456769084
 0 4938172 2345681082
@@ -54,7 +54,7 @@ total 5061828 126548230916
   seq 50000 | sed 's/^/stock a 1 /'
   printf '%s\n' 'smolt a 9950001 25000 24999' 'smolt a 9950000 25000 24999' 'show a 50000' \
     'smolt b 10000000 25001 24999'
-} | check 1 'error limit
+} | expect_last_lines 1 'error limit
 ok 9950000 248749999996
 0 9999999 249999974996
 50000 1 50000
@@ -65,7 +65,7 @@ ok 10000000 250010000000
 {
   seq 500000 | sed 's/.*/stock pen& & 2/'
   echo 'merge pen499999 pen1'
-} | check 0 'ok 499999 999998\n'
+} | expect_last_lines 0 'ok 499999 999998\n'
 
 ten_million() { head -c 10000000 /dev/zero | tr '\0' "$1"; }
 
@@ -73,7 +73,7 @@ ten_million() { head -c 10000000 /dev/zero | tr '\0' "$1"; }
   printf 'stock a'; ten_million ' '; ten_million 0; echo '2 3'
   printf 'stock a '; ten_million 9; echo ' 3'
   printf 'stock '; ten_million a; echo ' 2 3'
-} | check 1 'ok 2 6\nerror range\nerror malformed\n'
+} | expect_last_lines 1 'ok 2 6\nerror range\nerror malformed\n'
 
 # The heaviest pen goes back and forth until the farm's books pass 2^64 grams. The answers come to
 # a gigabyte, so only the last are kept.

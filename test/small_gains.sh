@@ -1,12 +1,15 @@
 #!/bin/sh
 # Checks README.md's figures for small gains on the built program, $PROGRAM.
 set -eu
+. "$(dirname "$0")/helpers.sh"
 
-# check TIMES GAIN 'LIGHTEST HEAVIEST STANDARD_DEVIATION'
-check() {
+# expect_weights TIMES GAIN 'LIGHTEST HEAVIEST STANDARD_DEVIATION'
+expect_weights() {
+  context="$1 of grow a $2"
   { echo 'smolt a 150000 100 36'; yes "grow a $2" | head -n "$1"; echo 'show a 1'; } > in
-  "$PROGRAM" < in > out
-  [ "$(tail -n 1 out)" = 'total 150000 749400000' ]
+  record_exit "$PROGRAM" < in > out
+  expect_exit 0
+  expect_equal "$(tail -n 1 out)" 'total 150000 749400000'
 
   got=$(awk '
     /^[0-9]/ {
@@ -15,9 +18,9 @@ check() {
     }
     END { printf "%d %d %.0f", lightest, heaviest, sqrt(squares / fish - (grams / fish) ^ 2) }
   ' out)
-  [ "$got" = "$3" ] || { echo "$1 of grow a $2: expected '$3', but got '$got'"; exit 1; }
+  expect_equal "$got" "$3"
 }
 
-check 1 734400000 '3197 6795 754'
-check 960 765000 '2944 6856 759'
-check 14400 51000 '64 14490 854'
+expect_weights 1 734400000 '3197 6795 754'
+expect_weights 960 765000 '2944 6856 759'
+expect_weights 14400 51000 '64 14490 854'
