@@ -410,10 +410,15 @@ fn Farm.transfer(
 
   joined = pens.combine(@pens.get(destination) else Pen(), moved) else fail :limit
 
+  // What each pen gains or loses is what's booked below. Without these steps, proving that each
+  // pen's books balance is slow, and so is the first build of a project that uses the library.
+  prove differs_by(joined.classes, @classes(destination), moved.fish, grams_in(moved.classes))
+  prove differs_by(remaining.classes, @classes(source), -moved.fish, -grams_in(moved.classes))
+
   put_pen(edit @pens, destination, joined)
   put_pen(edit @pens, source, remaining)
 
-  // The fish have only changed pens. Without this step, proving that the books balance is slow.
+  // The fish have only changed pens. Without this step, the proof for the farm's books is slow.
   prove fish_in_all(@pens) == (old self).fish() and grams_in_all(@pens) == (old self).grams()
 
   totals = moved.totals()
@@ -508,4 +513,9 @@ pub spec fn Farm.has_thinned(self, before: Farm, name: Str, count: Int) -> Bool 
     @count_at(name, weight)
       == before.count_at(name, weight) - pens.taken_at(before.classes(name), count, weight)
   }
+}
+
+// One pen has this many more fish and grams than before. A loss is negative.
+spec fn differs_by(after: [Class], before: [Class], fish: Int, grams: Int) -> Bool {
+  fish_in(after) == fish_in(before) + fish and grams_in(after) == grams_in(before) + grams
 }
